@@ -1,0 +1,26 @@
+# Notes
+
+## Open questions
+SPEC.md doesn't settle these, and each changes what a family pays. The answer given is what the program does.
+
+1. **What counts toward the spending minimum?** SPEC.md says "total spending", so the hall and the bedrooms count as well as the food. A contract with a minimum on food and drink alone can leave either out.
+2. **Does a free reduction lower the spending minimum?** No. It lowers the guarantee only, so what it saves may come back as a spending shortfall, which upgrades can then use.
+3. **What becomes of a reduction that's over its period's allowance?** The excess waits, and uses the allowance of later deadlines. Otherwise a family would pay more for telling the venue early. Allowance that's unused at its deadline is lost.
+4. **What is a percentage allowance a percentage of?** The number first booked, rounded down. For bedrooms it's worked out for each night by itself.
+5. **Which rooms did the hotel resell, the released ones or the guaranteed ones?** The guaranteed ones first, so that no resold night can be charged.
+6. **Is a per-meal upgrade charged for uneaten meals?** Yes, for every meal that's billed, since the kitchen prepares them all.
+
+## Rules that always hold
+1. We're never charged twice for the same loss. Meals that we paid for but didn't eat count toward the spending minimum, and so do empty bedrooms if bedrooms count at all.
+2. A room night that the hotel resold is never charged to us as a shortfall, on rooms or on spending.
+3. Several small reductions never get more free allowance than one combined reduction in the same deadline period.
+4. We get every free reduction that the contract allows and no more, and telling the venue earlier never gets us less.
+5. An upgrade that's shown as free adds nothing to the bill, and any other adds just what's shown.
+6. The bill adds up to the cent, and the venue gets its guarantees and its minimum.
+
+## Other rules
+- A reduction that's dated on a deadline meets that deadline. One after the last deadline is never free.
+- The guest list can't be raised by a dated change. More guests or rooms than were guaranteed, or even booked, are charged at the contract's price.
+- Each night stands alone: a room that's used or resold on one night doesn't make up for an empty one on another.
+- A night has one rate, and an empty room is charged at all of it.
+- There's one currency, with two decimal places. Tax, service charges and deposits aren't worked out.
