@@ -1,0 +1,12 @@
+// Short ways to write the values that several tests need.
+import time { Date }
+import ./reductions { Count, Deadline, Percent, Reduction }
+
+// A day in March 2027.
+pub fn march(day: Int) -> Date { Date.of(2027, 3, day) else panic("March has no such day") }
+
+pub fn free_by(day: Int, percent: Percent) -> Deadline {
+  Deadline { date: march(day), free: :percent(percent) }
+}
+
+pub fn fewer_on(day: Int, fewer: Count) -> Reduction { Reduction { date: march(day), fewer } }
