@@ -1,0 +1,87 @@
+// Rules that compare two ways of reporting the same fall in numbers.
+import time { Date }
+import ./reductions { Count, Deadline, Deadlines, Reduction, release, released_by, reported_by }
+
+// No deadline separates the two dates.
+spec fn in_same_period(deadlines: [Deadline], a: Date, b: Date) -> Bool {
+  every deadline in deadlines { (a <= deadline.date) == (b <= deadline.date) }
+}
+
+// Several small reductions get exactly the free allowance of one combined reduction in the same
+// period, whatever other reductions there are and in whatever order they're all listed.
+pub proof fn splitting_gains_nothing(
+  booked: Count,
+  deadlines: Deadlines,
+  others: [Reduction],
+  pieces: [Reduction],
+  combined: Reduction,
+  split: [Reduction],
+  whole: [Reduction],
+) {
+  require pieces.sum(piece => piece.fewer) == combined.fewer
+  require every piece in pieces { in_same_period(deadlines, piece.date, combined.date) }
+  require is_permutation(split, others + pieces), is_permutation(whole, others + [combined])
+  require whole.sum(reduction => reduction.fewer) <= booked
+
+  claim release(booked, deadlines, split).released == release(booked, deadlines, whole).released
+
+  prove every deadline in deadlines {
+    reported_by(split, deadline.date) == reported_by(whole, deadline.date)
+  } by {
+    reported_together(pieces, combined, deadline.date)
+    reported_in_parts(split, others, pieces, deadline.date)
+    reported_in_parts(whole, others, [combined], deadline.date)
+  }
+
+  reporting_more_releases_more(booked, deadlines, split, whole)
+  reporting_more_releases_more(booked, deadlines, whole, split)
+}
+
+// A family never gets less for free because it told the venue earlier.
+pub proof fn telling_earlier_loses_nothing(
+  booked: Count,
+  deadlines: Deadlines,
+  early: [Reduction],
+  late: [Reduction],
+) {
+  require early.size == late.size
+  require every i in 0..early.size {
+    early[i].fewer == late[i].fewer and early[i].date <= late[i].date
+  }
+
+  require late.sum(reduction => reduction.fewer) <= booked
+
+  claim release(booked, deadlines, early).released >= release(booked, deadlines, late).released
+
+  prove every deadline in deadlines {
+    reported_by(late, deadline.date) <= reported_by(early, deadline.date)
+  }
+
+  reporting_more_releases_more(booked, deadlines, late, early)
+}
+
+proof fn reporting_more_releases_more(
+  booked: Int,
+  deadlines: [Deadline],
+  less: [Reduction],
+  more: [Reduction],
+) {
+  require every deadline in deadlines {
+    reported_by(less, deadline.date) <= reported_by(more, deadline.date)
+  }
+
+  claim released_by(booked, deadlines, less) <= released_by(booked, deadlines, more)
+}
+
+proof fn reported_together(pieces: [Reduction], combined: Reduction, date: Date) {
+  require pieces.sum(piece => piece.fewer) == combined.fewer
+  require every piece in pieces { (piece.date <= date) == (combined.date <= date) }
+
+  claim reported_by(pieces, date) == reported_by([combined], date)
+}
+
+proof fn reported_in_parts(all: [Reduction], a: [Reduction], b: [Reduction], date: Date) {
+  require is_permutation(all, a + b)
+
+  claim reported_by(all, date) == reported_by(a, date) + reported_by(b, date)
+}
