@@ -1,0 +1,83 @@
+// Settles one guarantee, which is either the meals or one night's bedrooms.
+import ./money { Money }
+import ./reductions { Count, Deadlines, Period, Reduction, Release, release, released_by }
+
+pub data Guarantee { booked: Count, price: Money, deadlines: Deadlines }
+
+// `used` counts the meals eaten or the rooms slept in. Only rooms are ever resold.
+pub data Usage { reductions: List<Reduction> = [], used: Count, resold: Count = 0 }
+
+pub data Settlement {
+  booked: Count,
+  price: Money,
+  periods: List<Period>,
+  released: Count,
+  guaranteed: Count,  // booked, less released
+  used: Count,
+  resold: Count,
+  short: Count,  // guaranteed, but neither used nor resold
+  used_charge: Money,
+  shortfall_charge: Money,
+}
+
+// More rooms were resold than the block ever had.
+pub data ResoldTooMany {}
+
+pub spec fn guaranteed_count(guarantee: Guarantee, usage: Usage) -> Int {
+  guarantee.booked - released_by(guarantee.booked, guarantee.deadlines, usage.reductions)
+}
+
+// How many meals or rooms the family pays for, whether it used them or not.
+pub spec fn billed_count(guarantee: Guarantee, usage: Usage) -> Int {
+  max(usage.used, guaranteed_count(guarantee, usage) - usage.resold)
+}
+
+pub spec fn is_possible(guarantee: Guarantee, usage: Usage) -> Bool {
+  usage.reductions.sum(reduction => reduction.fewer) <= guarantee.booked
+    and usage.resold <= guarantee.booked
+}
+
+pub fn settle(guarantee: Guarantee, usage: Usage) -> Settlement {
+  spec cents = guarantee.price.units * billed_count(guarantee, usage)
+
+  claim if not is_possible(guarantee, usage) { fails }
+  claim if is_possible(guarantee, usage) and cents <= Int.max_value() { succeeds }
+  claim if succeeds { settles(result, guarantee, usage) }
+
+  // The shortfall never reaches a room that was resold, used or released.
+  claim if succeeds and result.short > 0 {
+    result.short + usage.resold + usage.used + result.released == guarantee.booked
+  }
+
+  if usage.resold > guarantee.booked { fail ResoldTooMany {} }
+  Release { periods, released } = release(guarantee.booked, guarantee.deadlines, usage.reductions)
+  guaranteed = guarantee.booked - released
+  unused = max(guaranteed - usage.used, 0)
+  short = max(unused - usage.resold, 0)
+
+  Settlement {
+    booked: guarantee.booked,
+    price: guarantee.price,
+    periods,
+    released,
+    guaranteed,
+    used: usage.used,
+    resold: usage.resold,
+    short,
+    used_charge: money.times(guarantee.price, usage.used),
+    shortfall_charge: money.times(guarantee.price, short),
+  }
+}
+
+// Every count and charge in the settlement is the one that the guarantee calls for.
+pub spec fn settles(settlement: Settlement, guarantee: Guarantee, usage: Usage) -> Bool {
+  settlement.booked == guarantee.booked
+    and settlement.price == guarantee.price
+    and settlement.guaranteed == guaranteed_count(guarantee, usage)
+    and settlement.released == guarantee.booked - settlement.guaranteed
+    and settlement.used == usage.used
+    and settlement.resold == usage.resold
+    and settlement.short == billed_count(guarantee, usage) - usage.used
+    and settlement.used_charge.units == guarantee.price.units * usage.used
+    and settlement.shortfall_charge.units == guarantee.price.units * settlement.short
+}
