@@ -81,3 +81,5 @@ pub spec fn settles(settlement: Settlement, guarantee: Guarantee, usage: Usage) 
     and settlement.used_charge.units == guarantee.price.units * usage.used
     and settlement.shortfall_charge.units == guarantee.price.units * settlement.short
 }
+
+pub fn Settlement.charge(self) -> Money { money.add(@used_charge, @shortfall_charge) }

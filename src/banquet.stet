@@ -1,0 +1,140 @@
+// The library's entry point: `price` turns a contract and an event into a bill.
+import time { Date }
+import ./booking { Contract, Event, Minimum }
+import ./guarantees { ResoldTooMany, Settlement, settle, settles }
+import ./money { Money, TooLarge }
+import ./owed
+import ./reductions { ReducedBelowZero }
+
+pub data Bill {
+  hall: Money,
+  meals: Settlement,
+  extras: Money,
+  nights: List<Night>,  // in the contract's order
+  spending: Spending,
+  total: Money,
+}
+
+pub data Night { date: Date, rooms: Settlement }
+
+// `counted` is all that counts toward the minimum, including `resale_credit`.
+pub data Spending { minimum: Money, counted: Money, resale_credit: Money, shortfall: Money }
+
+pub type Refusal =
+  | too_many_guests_dropped
+  | too_many_rooms_dropped(Date)
+  | too_many_resold(Date)
+  | night_not_booked(Date)
+  | night_not_reported(Date)
+  | too_large
+
+Refusal is Shown {
+  fn text(self) -> Text {
+    match self {
+      :too_many_guests_dropped => "the reductions drop more guests than were booked"
+      :too_many_rooms_dropped(date) => "the reductions drop more rooms than were booked on {date}"
+      :too_many_resold(date) => "more rooms were resold than were booked on {date}"
+      :night_not_booked(date) => "the contract has no rooms on {date}"
+      :night_not_reported(date) => "the event doesn't say how many rooms were used on {date}"
+      :too_large => "an amount is too large to work out exactly"
+    }
+  }
+}
+
+pub fn price(contract: Contract, event: Event) -> Bill fails Refusal {
+  claim if succeeds { result.total.units == owed.total(contract, event) }
+  claim if succeeds {
+    result.spending.shortfall.units == owed.spending_shortfall(contract, event)
+  }
+
+  claim if succeeds { result.total.units == sum_of_lines(result) }
+
+  work_out(contract, event) catch TooLarge(_) { fail Refusal.too_large }
+}
+
+spec fn sum_of_lines(bill: Bill) -> Int {
+  food = charged(bill.meals) + bill.extras.units
+  rooms = bill.nights.sum(night => charged(night.rooms))
+  bill.hall.units + food + rooms + bill.spending.shortfall.units
+}
+
+spec fn charged(settlement: Settlement) -> Int {
+  settlement.used_charge.units + settlement.shortfall_charge.units
+}
+
+fn work_out(contract: Contract, event: Event) -> Bill {
+  meals = settle(contract.meals, event.meal_usage()) catch e {
+    match e {
+      ReducedBelowZero(_) => fail Refusal.too_many_guests_dropped
+      ResoldTooMany(_) => panic("meals are never resold")
+      TooLarge(large) => fail large
+    }
+  }
+
+  food = money.add(meals.charge(), event.extras)
+  bedrooms = settle_nights(contract, event)
+  spending = check_minimum(contract.minimum, contract.hall, food, bedrooms)
+  charges = money.add(money.add(contract.hall, food), bedrooms.charge)
+
+  Bill {
+    hall: contract.hall,
+    meals,
+    extras: event.extras,
+    nights: bedrooms.nights,
+    spending,
+    total: money.add(charges, spending.shortfall),
+  }
+}
+
+// `resale` is what the resold rooms are worth at the contract's prices.
+data Bedrooms { nights: List<Night>, charge: Money, resale: Money }
+
+fn settle_nights(contract: Contract, event: Event) -> Bedrooms {
+  claim if succeeds { result.charge.units == owed.rooms(contract, event) }
+  claim if succeeds { result.resale.units == owed.resale(contract, event) }
+  claim if succeeds {
+    result.charge.units == result.nights.sum(night => charged(night.rooms))
+  }
+
+  for date, _ in event.nights {
+    if not contract.nights.has(date) { fail Refusal.night_not_booked(date) }
+  }
+
+  var nights = List<Night>(), charge: Money = 0, resale: Money = 0
+  for night in contract.nights.entry_list() {
+    date = night.key
+
+    // Taking a missing night as empty would charge for the whole block.
+    usage = event.nights.get(date) else fail Refusal.night_not_reported(date)
+    rooms = settle(contract.room_guarantee(night.value), usage) catch e {
+      match e {
+        ReducedBelowZero(_) => fail Refusal.too_many_rooms_dropped(date)
+        ResoldTooMany(_) => fail Refusal.too_many_resold(date)
+        TooLarge(large) => fail large
+      }
+    }
+
+    charge = money.add(charge, rooms.charge())
+    resale = money.add(resale, money.times(rooms.price, rooms.resold))
+    nights.push(Night { date, rooms })
+  }
+
+  Bedrooms { nights, charge, resale }
+}
+
+fn check_minimum(minimum: Minimum, hall: Money, food: Money, bedrooms: Bedrooms) -> Spending {
+  var counted = food, resale_credit: Money = 0
+  if minimum.counts_hall { counted = money.add(counted, hall) }
+  if minimum.counts_rooms {
+    // Without this credit, a resold room would come back as a spending shortfall.
+    resale_credit = bedrooms.resale
+    counted = money.add(money.add(counted, bedrooms.charge), resale_credit)
+  }
+
+  Spending {
+    minimum: minimum.amount,
+    counted,
+    resale_credit,
+    shortfall: money.gap(counted, minimum.amount),
+  }
+}

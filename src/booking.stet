@@ -1,0 +1,32 @@
+// What a bill is worked out from: the contract, and what then happened.
+import time { Date }
+import ./guarantees { Guarantee, Usage }
+import ./money { Money }
+import ./reductions { Count, Deadlines, Reduction }
+
+pub data Contract {
+  hall: Money,
+  meals: Guarantee,
+  nights: Map<Date, Block> = Map(),
+  room_deadlines: Deadlines = [],  // These apply to each night by itself.
+  minimum: Minimum = Minimum { amount: 0 },
+}
+
+// The bedrooms that are reserved for one night.
+pub data Block { booked: Count, price: Money }
+
+// Food and drink always count toward the minimum.
+pub data Minimum { amount: Money, counts_hall: Bool = true, counts_rooms: Bool = true }
+
+pub data Event {
+  guest_reductions: List<Reduction> = [],
+  attended: Count,
+  nights: Map<Date, Usage> = Map(),
+  extras: Money = 0,  // other food and drink, such as the bar
+}
+
+pub fn Contract.room_guarantee(self, block: Block) -> Guarantee {
+  Guarantee { booked: block.booked, price: block.price, deadlines: @room_deadlines }
+}
+
+pub fn Event.meal_usage(self) -> Usage { Usage { reductions: @guest_reductions, used: @attended } }

@@ -1,0 +1,47 @@
+// What the family owes, in cents, as formulas for the claims. None of this is built.
+import time { Date }
+import ./booking { Block, Contract, Event }
+import ./guarantees { Guarantee, Usage, billed_count }
+
+pub spec fn billed_meals(contract: Contract, event: Event) -> Int {
+  billed_count(contract.meals, Usage { reductions: event.guest_reductions, used: event.attended })
+}
+
+// Uneaten meals are in here, which is how they count toward the minimum.
+pub spec fn food(contract: Contract, event: Event) -> Int {
+  contract.meals.price.units * billed_meals(contract, event) + event.extras.units
+}
+
+pub spec fn night_charge(contract: Contract, event: Event, date: Date, block: Block) -> Int {
+  usage = event.nights.get(date) else return 0
+  rooms = Guarantee { booked: block.booked, price: block.price, deadlines: contract.room_deadlines }
+  block.price.units * billed_count(rooms, usage)
+}
+
+pub spec fn night_resale(event: Event, date: Date, block: Block) -> Int {
+  usage = event.nights.get(date) else return 0
+  block.price.units * usage.resold
+}
+
+pub spec fn rooms(contract: Contract, event: Event) -> Int {
+  contract.nights.entry_list().sum(night => night_charge(contract, event, night.key, night.value))
+}
+
+pub spec fn resale(contract: Contract, event: Event) -> Int {
+  contract.nights.entry_list().sum(night => night_resale(event, night.key, night.value))
+}
+
+pub spec fn toward_minimum(contract: Contract, event: Event) -> Int {
+  hall = if contract.minimum.counts_hall { contract.hall.units } else { 0 }
+  bedrooms = rooms(contract, event) + resale(contract, event)
+  food(contract, event) + hall + if contract.minimum.counts_rooms { bedrooms } else { 0 }
+}
+
+pub spec fn spending_shortfall(contract: Contract, event: Event) -> Int {
+  max(contract.minimum.amount.units - toward_minimum(contract, event), 0)
+}
+
+pub spec fn total(contract: Contract, event: Event) -> Int {
+  charges = contract.hall.units + food(contract, event) + rooms(contract, event)
+  charges + spending_shortfall(contract, event)
+}
