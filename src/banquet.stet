@@ -1,18 +1,21 @@
 // The library's entry point: `price` turns a contract and an event into a bill.
 import time { Date }
 import ./booking { Contract, Event, Minimum }
-import ./guarantees { ResoldTooMany, Settlement, settle, settles }
+import ./guarantees { ResoldTooMany, Settlement, settle }
 import ./money { Money, TooLarge }
 import ./owed
 import ./reductions { ReducedBelowZero }
+import ./upgrades { Charge, NotOnMenu, Offer }
 
 pub data Bill {
   hall: Money,
   meals: Settlement,
+  upgrades: List<Charge>,
   extras: Money,
   nights: List<Night>,  // in the contract's order
   spending: Spending,
   total: Money,
+  offers: List<Offer>,  // each upgrade that wasn't ordered
 }
 
 pub data Night { date: Date, rooms: Settlement }
@@ -26,6 +29,7 @@ pub type Refusal =
   | too_many_resold(Date)
   | night_not_booked(Date)
   | night_not_reported(Date)
+  | unknown_upgrade(Text)
   | too_large
 
 Refusal is Shown {
@@ -36,6 +40,7 @@ Refusal is Shown {
       :too_many_resold(date) => "more rooms were resold than were booked on {date}"
       :night_not_booked(date) => "the contract has no rooms on {date}"
       :night_not_reported(date) => "the event doesn't say how many rooms were used on {date}"
+      :unknown_upgrade(name) => "the contract has no upgrade named \"{name}\""
       :too_large => "an amount is too large to work out exactly"
     }
   }
@@ -53,7 +58,7 @@ pub fn price(contract: Contract, event: Event) -> Bill fails Refusal {
 }
 
 spec fn sum_of_lines(bill: Bill) -> Int {
-  food = charged(bill.meals) + bill.extras.units
+  food = charged(bill.meals) + bill.upgrades.sum(charge => charge.cost.units) + bill.extras.units
   rooms = bill.nights.sum(night => charged(night.rooms))
   bill.hall.units + food + rooms + bill.spending.shortfall.units
 }
@@ -71,7 +76,12 @@ fn work_out(contract: Contract, event: Event) -> Bill {
     }
   }
 
-  food = money.add(meals.charge(), event.extras)
+  billed_meals = meals.used + meals.short
+  order = upgrades.price_order(contract.upgrades, event.upgrades, billed_meals) catch NotOnMenu(e) {
+    fail Refusal.unknown_upgrade(e.name)
+  }
+
+  food = money.add(money.add(meals.charge(), order.cost), event.extras)
   bedrooms = settle_nights(contract, event)
   spending = check_minimum(contract.minimum, contract.hall, food, bedrooms)
   charges = money.add(money.add(contract.hall, food), bedrooms.charge)
@@ -79,10 +89,12 @@ fn work_out(contract: Contract, event: Event) -> Bill {
   Bill {
     hall: contract.hall,
     meals,
+    upgrades: order.charges,
     extras: event.extras,
     nights: bedrooms.nights,
     spending,
     total: money.add(charges, spending.shortfall),
+    offers: upgrades.offers(contract.upgrades, event.upgrades, billed_meals, spending.shortfall),
   }
 }
 

@@ -2,6 +2,7 @@ import ./booking { Block }
 import ./guarantees { Guarantee, Usage }
 import ./reductions { Count }
 import ./samples { fewer_on, free_by, march }
+import ./upgrades { Upgrade }
 
 // With everyone there it comes to 1,000 + 5,000 + 2,000, which is just the minimum.
 fn contract() -> Contract {
@@ -14,6 +15,7 @@ fn contract() -> Contract {
     ]),
     room_deadlines: [free_by(10, 20)],
     minimum: Minimum { amount: 8000 },
+    upgrades: Map.of_pairs([("wine", Upgrade.per_meal(10)), ("cake", Upgrade.flat(300))]),
   }
 }
 
@@ -74,6 +76,21 @@ test "each night stands alone" {
   expect price(contract(), uneven).nights.map(night => night.rooms.short) == [0, 2]
 }
 
+test "upgrades that are free one at a time may not be free together" {
+  smaller = Event { ..event(80), guest_reductions: [fewer_on(1, 20)] }
+  expect price(contract(), smaller).offers
+    == [Offer { name: "wine", cost: 800, extra: 0 }, Offer { name: "cake", cost: 300, extra: 0 }]
+
+  with_wine = price(contract(), Event { ..smaller, upgrades: Set.of(["wine"]) })
+  expect with_wine.total == 8000
+  expect with_wine.offers == [Offer { name: "cake", cost: 300, extra: 100 }]
+  expect price(contract(), Event { ..smaller, upgrades: Set.of(["wine", "cake"]) }).total == 8100
+}
+
+test "money for uneaten meals can't also buy upgrades, which cover those meals too" {
+  expect price(contract(), event(70)).offers[0] == Offer { name: "wine", cost: 1000, extra: 1000 }
+}
+
 test "an event that doesn't fit its contract is refused" {
   expect price(contract(), Event {
     ..event(0),
@@ -94,6 +111,11 @@ test "an event that doesn't fit its contract is refused" {
     day: 27,
     ..,
   })
+
+  expect price(contract(), Event {
+    ..event(100),
+    upgrades: Set.of(["pony"]),
+  }) fails :unknown_upgrade("pony")
 
   expect price(contract(), event(Int.max_value())) fails :too_large
 }

@@ -3,6 +3,7 @@ import time { Date }
 import ./guarantees { Guarantee, Usage }
 import ./money { Money }
 import ./reductions { Count, Deadlines, Reduction }
+import ./upgrades { Menu }
 
 pub data Contract {
   hall: Money,
@@ -10,6 +11,7 @@ pub data Contract {
   nights: Map<Date, Block> = Map(),
   room_deadlines: Deadlines = [],  // These apply to each night by itself.
   minimum: Minimum = Minimum { amount: 0 },
+  upgrades: Menu = Map(),
 }
 
 // The bedrooms that are reserved for one night.
@@ -22,7 +24,8 @@ pub data Event {
   guest_reductions: List<Reduction> = [],
   attended: Count,
   nights: Map<Date, Usage> = Map(),
-  extras: Money = 0,  // other food and drink, such as the bar
+  upgrades: Set<Text> = Set(),  // the names of those that were ordered
+  extras: Money = 0,            // other food and drink, such as the bar
 }
 
 pub fn Contract.room_guarantee(self, block: Block) -> Guarantee {

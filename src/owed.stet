@@ -2,6 +2,7 @@
 import time { Date }
 import ./booking { Block, Contract, Event }
 import ./guarantees { Guarantee, Usage, billed_count }
+import ./upgrades { order_cost }
 
 pub spec fn billed_meals(contract: Contract, event: Event) -> Int {
   billed_count(contract.meals, Usage { reductions: event.guest_reductions, used: event.attended })
@@ -9,7 +10,9 @@ pub spec fn billed_meals(contract: Contract, event: Event) -> Int {
 
 // Uneaten meals are in here, which is how they count toward the minimum.
 pub spec fn food(contract: Contract, event: Event) -> Int {
-  contract.meals.price.units * billed_meals(contract, event) + event.extras.units
+  meals = billed_meals(contract, event)
+  ordered = order_cost(contract.upgrades, event.upgrades.keys(), meals)
+  contract.meals.price.units * meals + ordered + event.extras.units
 }
 
 pub spec fn night_charge(contract: Contract, event: Event, date: Date, block: Block) -> Int {

@@ -1,0 +1,88 @@
+// Prices the menu upgrades that were ordered, and quotes the others.
+import ./money { Money }
+import ./reductions { Count }
+
+// A price per meal applies to every meal that's billed, eaten or not.
+pub type Upgrade = per_meal(Money) | flat(Money)
+pub type Menu = Map<Text, Upgrade>
+
+pub data Charge { name: Text, cost: Money }
+pub data Order { charges: List<Charge>, cost: Money }
+
+// `extra` is what the bill would rise by if this one upgrade were added. The rest of its `cost`
+// is money that's owed anyway.
+pub data Offer { name: Text, cost: Money, extra: Money }
+
+pub data NotOnMenu { name: Text }
+
+pub spec fn upgrade_cost(menu: Menu, name: Str, meals: Int) -> Int {
+  upgrade = menu.get(name) else return 0
+  match upgrade {
+    :per_meal(price) => price.units * meals
+    :flat(price) => price.units
+  }
+}
+
+pub spec fn order_cost(menu: Menu, names: [Text], meals: Int) -> Int {
+  names.sum(name => upgrade_cost(menu, name, meals))
+}
+
+fn Upgrade.cost(self, meals: Count) -> Money {
+  match self {
+    :per_meal(price) => money.times(price, meals)
+    :flat(price) => price
+  }
+}
+
+pub fn price_order(menu: Menu, ordered: Set<Text>, meals: Count) -> Order {
+  claim if succeeds { result.cost.units == order_cost(menu, ordered.keys(), meals) }
+  claim if succeeds {
+    result.cost.units == result.charges.sum(charge => charge.cost.units)
+  }
+
+  var charges = List<Charge>(), total: Money = 0
+  for name in ordered.keys() {
+    upgrade = menu.get(name) else fail NotOnMenu { name }
+    cost = upgrade.cost(meals)
+    total = money.add(total, cost)
+    charges.push(Charge { name, cost })
+  }
+
+  Order { charges, cost: total }
+}
+
+// `owed_anyway` is the spending shortfall, which an upgrade uses up before it adds to the bill.
+pub fn offers(menu: Menu, ordered: Set<Text>, meals: Count, owed_anyway: Money) -> List<Offer> {
+  claim if succeeds {
+    every offer in result {
+      menu.has(offer.name)
+        and not ordered.has(offer.name)
+        and offer.cost.units == upgrade_cost(menu, offer.name, meals)
+        and offer.extra.units == max(offer.cost.units - owed_anyway.units, 0)
+    }
+  }
+
+  claim if succeeds {
+    every name, _ in menu {
+      ordered.has(name) or any offer in result { offer.name == name }
+    }
+  }
+
+  var quoted = List<Offer>()
+  for name, upgrade in menu {
+    if ordered.has(name) { continue }
+    cost = upgrade.cost(meals)
+    quoted.push(Offer { name, cost, extra: money.gap(owed_anyway, cost) })
+  }
+
+  quoted
+}
+
+pub fn Offer.is_free(self) -> Bool { @extra == 0 }
+
+test "an upgrade is free up to the last cent that's owed anyway" {
+  menu: Menu = Map.of_pairs([("wine", Upgrade.per_meal(2.50)), ("cake", Upgrade.flat(100.01))])
+  expect offers(menu, Set(), 40, 100).map(offer => offer.is_free()) == [true, false]
+  expect offers(menu, Set.of(["wine"]), 40, 100)
+    == [Offer { name: "cake", cost: 100.01, extra: 0.01 }]
+}
