@@ -1,7 +1,7 @@
 // The library's entry point: `price` turns a contract and an event into a bill.
 import time { Date }
 import ./booking { Contract, Event, Minimum }
-import ./guarantees { ResoldTooMany, Settlement, settle }
+import ./guarantees { ResoldTooMany, Settlement, settle, settles }
 import ./money { Money, TooLarge }
 import ./owed
 import ./reductions { ReducedBelowZero }
@@ -53,6 +53,13 @@ pub fn price(contract: Contract, event: Event) -> Bill fails Refusal {
   }
 
   claim if succeeds { result.total.units == sum_of_lines(result) }
+  claim if succeeds { settles(result.meals, contract.meals, event.meal_usage()) }
+  claim if succeeds { settles_nights(result.nights, contract, event) }
+
+  // The venue gets its minimum, from the family or from those who took its rooms.
+  claim if succeeds {
+    result.total.units + owed.resale(contract, event) >= contract.minimum.amount.units
+  }
 
   work_out(contract, event) catch TooLarge(_) { fail Refusal.too_large }
 }
@@ -61,6 +68,15 @@ spec fn sum_of_lines(bill: Bill) -> Int {
   food = charged(bill.meals) + bill.upgrades.sum(charge => charge.cost.units) + bill.extras.units
   rooms = bill.nights.sum(night => charged(night.rooms))
   bill.hall.units + food + rooms + bill.spending.shortfall.units
+}
+
+spec fn settles_nights(nights: [Night], contract: Contract, event: Event) -> Bool {
+  blocks = contract.nights.entry_list()
+  nights.size == blocks.size and every i in 0..nights.size {
+    nights[i].date == blocks[i].key
+      and event.nights.get(blocks[i].key) is some(usage)
+      and settles(nights[i].rooms, contract.room_guarantee(blocks[i].value), usage)
+  }
 }
 
 spec fn charged(settlement: Settlement) -> Int {
@@ -102,6 +118,7 @@ fn work_out(contract: Contract, event: Event) -> Bill {
 data Bedrooms { nights: List<Night>, charge: Money, resale: Money }
 
 fn settle_nights(contract: Contract, event: Event) -> Bedrooms {
+  claim if succeeds { settles_nights(result.nights, contract, event) }
   claim if succeeds { result.charge.units == owed.rooms(contract, event) }
   claim if succeeds { result.resale.units == owed.resale(contract, event) }
   claim if succeeds {

@@ -1,0 +1,68 @@
+// Rules that compare the bills for two events under one contract. They're worded as the harm that
+// must never come to a family, and not as the way that a bill is worked out.
+import ./banquet { price }
+import ./booking { Contract, Event }
+import ./reductions { Count }
+import ./upgrades { Offer }
+
+// If an uneaten meal were charged again as a spending shortfall, a no-show would raise the bill.
+pub proof fn an_empty_chair_never_costs_more(contract: Contract, event: Event, attended: Count) {
+  require attended <= event.attended
+
+  claim if price(contract, event) returns fuller
+      and price(contract, Event { ..event, attended }) returns emptier {
+    emptier.total <= fuller.total
+  }
+}
+
+// The same goes for a room that's left empty, and a resale can only help.
+pub proof fn an_empty_room_never_costs_more(contract: Contract, fuller: Event, emptier: Event) {
+  require differ_only_in_rooms(fuller, emptier)
+  require every date, _ in contract.nights {
+    fuller.nights.get(date) is some(more)
+      and emptier.nights.get(date) is some(less)
+      and less.reductions == more.reductions
+      and less.used <= more.used
+      and less.resold >= more.resold
+  }
+
+  claim if price(contract, fuller) returns before and price(contract, emptier) returns after {
+    after.total <= before.total
+  }
+}
+
+// Every shortfall is just what it would be if the family had slept in the resold rooms itself.
+pub proof fn a_resold_room_is_never_a_shortfall(
+  contract: Contract,
+  resold: Event,
+  slept_in: Event,
+) {
+  require differ_only_in_rooms(resold, slept_in)
+  require every date, _ in contract.nights {
+    resold.nights.get(date) is some(real)
+      and slept_in.nights.get(date) is some(imagined)
+      and imagined.reductions == real.reductions
+      and imagined.used == real.used + real.resold
+      and imagined.resold == 0
+  }
+
+  claim if price(contract, resold) returns bill and price(contract, slept_in) returns other {
+    bill.spending.shortfall == other.spending.shortfall and every i in 0..bill.nights.size {
+      bill.nights[i].rooms.shortfall_charge == other.nights[i].rooms.shortfall_charge
+    }
+  }
+}
+
+// Ordering an upgrade raises the bill by the `extra` that it was offered at, so a free one is free.
+pub proof fn an_offer_is_kept(contract: Contract, before: Event, offer: Offer, after: Event) {
+  require identical(after, Event { ..before, upgrades: after.upgrades })
+  require is_permutation(after.upgrades.keys(), before.upgrades.keys() + [offer.name])
+
+  claim if price(contract, before) returns bill and price(contract, after) returns upgraded {
+    if bill.offers.has(offer) { upgraded.total.units == bill.total.units + offer.extra.units }
+  }
+}
+
+spec fn differ_only_in_rooms(a: Event, b: Event) -> Bool {
+  identical(b, Event { ..a, nights: b.nights })
+}
