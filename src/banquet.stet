@@ -47,6 +47,9 @@ Refusal is Shown {
 }
 
 pub fn price(contract: Contract, event: Event) -> Bill fails Refusal {
+  claim never panics
+  claim if succeeds { owed.fits(contract, event) }
+  claim if owed.fits(contract, event) and owed.is_countable(contract, event) { succeeds }
   claim if succeeds { result.total.units == owed.total(contract, event) }
   claim if succeeds {
     result.spending.shortfall.units == owed.spending_shortfall(contract, event)
@@ -118,6 +121,10 @@ fn work_out(contract: Contract, event: Event) -> Bill {
 data Bedrooms { nights: List<Night>, charge: Money, resale: Money }
 
 fn settle_nights(contract: Contract, event: Event) -> Bedrooms {
+  spec is_countable = owed.rooms(contract, event) + owed.resale(contract, event) <= Int.max_value()
+
+  claim if succeeds { owed.nights_fit(contract, event) }
+  claim if owed.nights_fit(contract, event) and is_countable { succeeds }
   claim if succeeds { settles_nights(result.nights, contract, event) }
   claim if succeeds { result.charge.units == owed.rooms(contract, event) }
   claim if succeeds { result.resale.units == owed.resale(contract, event) }

@@ -2,6 +2,7 @@
 // must never come to a family, and not as the way that a bill is worked out.
 import ./banquet { price }
 import ./booking { Contract, Event }
+import ./owed
 import ./reductions { Count }
 import ./upgrades { Offer }
 
@@ -51,6 +52,17 @@ pub proof fn a_resold_room_is_never_a_shortfall(
       bill.nights[i].rooms.shortfall_charge == other.nights[i].rooms.shortfall_charge
     }
   }
+
+  // Night by night, what a resale takes off the charge is what it's credited toward the minimum.
+  prove every night in contract.nights.entry_list() {
+    owed.night_charge(contract, resold, night.key, night.value)
+        + owed.night_resale(resold, night.key, night.value)
+      == owed.night_charge(contract, slept_in, night.key, night.value)
+  }
+
+  prove owed.resale(contract, slept_in) == 0
+  prove owed.rooms(contract, resold) + owed.resale(contract, resold)
+    == owed.rooms(contract, slept_in)
 }
 
 // Ordering an upgrade raises the bill by the `extra` that it was offered at, so a free one is free.

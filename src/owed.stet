@@ -1,8 +1,8 @@
 // What the family owes, in cents, as formulas for the claims. None of this is built.
 import time { Date }
 import ./booking { Block, Contract, Event }
-import ./guarantees { Guarantee, Usage, billed_count }
-import ./upgrades { order_cost }
+import ./guarantees { Guarantee, Usage, billed_count, is_possible }
+import ./upgrades { order_cost, upgrade_cost }
 
 pub spec fn billed_meals(contract: Contract, event: Event) -> Int {
   billed_count(contract.meals, Usage { reductions: event.guest_reductions, used: event.attended })
@@ -47,4 +47,26 @@ pub spec fn spending_shortfall(contract: Contract, event: Event) -> Int {
 pub spec fn total(contract: Contract, event: Event) -> Int {
   charges = contract.hall.units + food(contract, event) + rooms(contract, event)
   charges + spending_shortfall(contract, event)
+}
+
+// The event could have happened under this contract.
+pub spec fn fits(contract: Contract, event: Event) -> Bool {
+  event.guest_reductions.sum(reduction => reduction.fewer) <= contract.meals.booked
+    and nights_fit(contract, event)
+    and every name in event.upgrades { contract.upgrades.has(name) }
+}
+
+pub spec fn nights_fit(contract: Contract, event: Event) -> Bool {
+  (every date, _ in event.nights { contract.nights.has(date) })
+    and every date, block in contract.nights {
+      event.nights.get(date) is some(usage) and is_possible(contract.room_guarantee(block), usage)
+    }
+}
+
+// Every amount fits in an Int of cents.
+pub spec fn is_countable(contract: Contract, event: Event) -> Bool {
+  total(contract, event) + resale(contract, event) <= Int.max_value()
+    and every name, _ in contract.upgrades {
+      upgrade_cost(contract.upgrades, name, billed_meals(contract, event)) <= Int.max_value()
+    }
 }

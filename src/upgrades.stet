@@ -35,6 +35,9 @@ fn Upgrade.cost(self, meals: Count) -> Money {
 }
 
 pub fn price_order(menu: Menu, ordered: Set<Text>, meals: Count) -> Order {
+  spec is_on_menu = every name in ordered { menu.has(name) }
+
+  claim succeeds == (is_on_menu and order_cost(menu, ordered.keys(), meals) <= Int.max_value())
   claim if succeeds { result.cost.units == order_cost(menu, ordered.keys(), meals) }
   claim if succeeds {
     result.cost.units == result.charges.sum(charge => charge.cost.units)
@@ -53,6 +56,7 @@ pub fn price_order(menu: Menu, ordered: Set<Text>, meals: Count) -> Order {
 
 // `owed_anyway` is the spending shortfall, which an upgrade uses up before it adds to the bill.
 pub fn offers(menu: Menu, ordered: Set<Text>, meals: Count, owed_anyway: Money) -> List<Offer> {
+  claim if every name, _ in menu { upgrade_cost(menu, name, meals) <= Int.max_value() } { succeeds }
   claim if succeeds {
     every offer in result {
       menu.has(offer.name)
