@@ -1,4 +1,5 @@
 // The library's entry point: `price` turns a contract and an event into a bill.
+import json { Json }
 import time { Date }
 import ./booking { Contract, Event, Minimum }
 import ./guarantees { ResoldTooMany, Settlement, settle, settles }
@@ -7,7 +8,7 @@ import ./owed
 import ./reductions { ReducedBelowZero }
 import ./upgrades { Charge, NotOnMenu, Offer }
 
-pub data Bill {
+pub data Bill is Json {
   hall: Money,
   meals: Settlement,
   upgrades: List<Charge>,

@@ -1,11 +1,12 @@
 // What a bill is worked out from: the contract, and what then happened.
+import json { Json }
 import time { Date }
 import ./guarantees { Guarantee, Usage }
 import ./money { Money }
 import ./reductions { Count, Deadlines, Reduction }
 import ./upgrades { Menu }
 
-pub data Contract {
+pub data Contract is Json {
   hall: Money,
   meals: Guarantee,
   nights: Map<Date, Block> = Map(),
@@ -20,7 +21,7 @@ pub data Block { booked: Count, price: Money }
 // Food and drink always count toward the minimum.
 pub data Minimum { amount: Money, counts_hall: Bool = true, counts_rooms: Bool = true }
 
-pub data Event {
+pub data Event is Json {
   guest_reductions: List<Reduction> = [],
   attended: Count,
   nights: Map<Date, Usage> = Map(),
