@@ -1,4 +1,4 @@
-// banquet CONTRACT EVENT
+// banquet [--json] CONTRACT EVENT
 //
 // Reads a contract and an event from JSON files, and prints the bill.
 import cli
@@ -7,14 +7,18 @@ import json { Json }
 import system
 import ./banquet
 import ./booking { Contract, Event }
+import ./statement
 
 // Prices a banquet against its contract's guarantees and spending minimum.
 data Options {
   contract: cli.File,  // the contract, in JSON
   event: cli.File,     // the reductions, attendance and resold rooms, in JSON
+  is_json: Bool,       // print the bill as JSON
 }
 
-Options is cli.Cli { contract as "CONTRACT", event as "EVENT" }
+Options is cli.Cli {
+  contract as "CONTRACT", event as "EVENT", is_json as "--json"
+}
 
 // The ways that a run can fail. Each one holds the message for the user.
 type Failure = refused(Text) | read_failed(Text) | write_failed(Text)
@@ -29,7 +33,12 @@ fn run(options: Options) {
   contract = load<Contract>(options.contract)
   event = load<Event>(options.event)
   bill = banquet.price(contract, event) catch refusal { fail Failure.refused(refusal.text()) }
-  output = json.pretty(json.encode(bill)) + "\n"
+  output = if options.is_json {
+    json.pretty(json.encode(bill)) + "\n"
+  } else {
+    statement.render(bill)
+  }
+
   io.with_stdout(printer => printer(output)) catch e {
     fail Failure.write_failed("the output is incomplete: {e.text()}")
   }

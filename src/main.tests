@@ -3,6 +3,7 @@ import server/scenarios { CommandResult, run_command, start_command, write_file 
 
 const sample_contract: Str = embed "../examples/contract.json"
 const sample_event: Str = embed "../examples/event.json"
+const sample_bill: Str = embed "../examples/bill.txt"
 
 // Runs a test's commands on a machine that has the samples, as the files "contract" and "event".
 fn with_tool(scene: fn()) {
@@ -19,9 +20,40 @@ fn refusal(right: Str, wrong: Str) -> Text {
   result.stderr.trim_prefix("banquet: ").trim_suffix("\n")
 }
 
+test "the bill is printed for people to read" with scenarios {
+  with_tool(() => {
+    expect run_command("contract event") == CommandResult { stdout: sample_bill }
+  })
+}
+
+test "a bill leaves out what the contract doesn't have" with scenarios {
+  with_tool(() => {
+    write_file("contract", `{"hall": 100, "meals": {"booked": 10, "price": 20, "deadlines": []}}`)
+    write_file("event", `{"attended": 11}`)
+    expect run_command("contract event").stdout == """
+      Bill
+        Hall                     100.00
+        Meals eaten  11 x 20.00  220.00
+        Total                    320.00
+
+      Meals
+        10 booked
+        10 guaranteed, 11 used, 0 short
+
+      """
+  })
+}
+
+test "an upgrade's name can't add a line to the bill" with scenarios {
+  with_tool(() => {
+    write_file("contract", sample_contract.replace("prime rib", `prime\nTotal`))
+    expect run_command("contract event").stdout.lines().size == sample_bill.lines().size
+  })
+}
+
 test "the bill is printed as JSON" with scenarios {
   with_tool(() => {
-    bill = json.decode_strict<banquet.Bill>(run_command("contract event").stdout)
+    bill = json.decode_strict<banquet.Bill>(run_command("--json contract event").stdout)
     expect bill.meals.shortfall_charge == 585 and bill.spending.shortfall == 698.60
     expect bill.total == 12_424
     expect bill.offers.map(offer => offer.extra) == [58.90, 715.40, 0]

@@ -21,6 +21,9 @@ expect_text() {
 echo '{"hall": 100, "meals": {"booked": 10, "price": 20, "deadlines": []}}' > contract
 echo '{"attended": 7}' > event
 expect_exit 0 "$PROGRAM" contract event
+expect_text out '3 x 20.00'
+
+expect_exit 0 "$PROGRAM" --json contract event
 expect_text out '"total": 300.00'
 
 expect_exit 1 "$PROGRAM" event contract
