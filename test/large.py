@@ -1,0 +1,44 @@
+#!/usr/bin/env python3
+"""Prices a contract far larger than any real one, with the built program."""
+import datetime
+import decimal
+import json
+import os
+import subprocess
+
+
+def day(number):
+    return str(datetime.date(2027, 1, 1) + datetime.timedelta(days=number))
+
+
+deadlines = [{"date": day(n), "free": {"count": 1}} for n in range(100)]
+contract = {
+    "hall": 1000,
+    "meals": {"booked": 2_000_000, "price": 50, "deadlines": deadlines},
+    "nights": {day(n): {"booked": 500, "price": 100} for n in range(1000)},
+    "room_deadlines": deadlines,
+    "upgrades": {f"dish {n}": {"flat": 1} for n in range(100_000)},
+}
+event = {
+    "guest_reductions": [{"date": day(n % 200), "fewer": 1} for n in range(1_000_000)],
+    "attended": 1_000_000,
+    "nights": {
+        day(n): {"reductions": [{"date": day(0), "fewer": 200}], "used": 300, "resold": 40}
+        for n in range(1000)
+    },
+    "upgrades": [f"dish {n}" for n in range(50_000)],
+}
+for name, value in [("contract", contract), ("event", event)]:
+    with open(name, "w") as file:
+        json.dump(value, file)
+
+# The deadlines release 100 meals, and 100 rooms on each night.
+total = 1000 + (2_000_000 - 100) * 50 + 1000 * (500 - 100 - 40) * 100 + 50_000
+
+command = [os.environ["PROGRAM"], "contract", "event"]
+bill = json.loads(subprocess.check_output(command + ["--json"]), parse_float=decimal.Decimal)
+assert bill["total"] == total, bill["total"]
+assert len(bill["offers"]) == 50_000
+
+lines = subprocess.check_output(command, text=True).splitlines()
+assert ["Total", f"{total:,}.00"] in [line.split() for line in lines]
