@@ -51,7 +51,13 @@ pub fn price(contract: Contract, event: Event) -> Bill fails Refusal {
   claim never panics
   claim if succeeds { owed.fits(contract, event) }
   claim if owed.fits(contract, event) and owed.is_countable(contract, event) { succeeds }
+
+  // The amounts are the ones that the contract calls for, and the lines add up to the total.
   claim if succeeds { result.total.units == owed.total(contract, event) }
+  claim if succeeds {
+    result.spending.counted.units == owed.toward_minimum(contract, event)
+  }
+
   claim if succeeds {
     result.spending.shortfall.units == owed.spending_shortfall(contract, event)
   }
@@ -59,6 +65,13 @@ pub fn price(contract: Contract, event: Event) -> Bill fails Refusal {
   claim if succeeds { result.total.units == sum_of_lines(result) }
   claim if succeeds { settles(result.meals, contract.meals, event.meal_usage()) }
   claim if succeeds { settles_nights(result.nights, contract, event) }
+
+  // Every upgrade that wasn't ordered is offered.
+  claim if succeeds {
+    every name, _ in contract.upgrades {
+      event.upgrades.has(name) or any offer in result.offers { offer.name == name }
+    }
+  }
 
   // The venue gets its minimum, from the family or from those who took its rooms.
   claim if succeeds {

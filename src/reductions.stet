@@ -55,6 +55,7 @@ pub fn Allowance.out_of(self, booked: Count) -> Count {
 
 // Applies each deadline's allowance. The reductions may be in any order.
 pub fn release(booked: Count, deadlines: Deadlines, reductions: [Reduction]) -> Release {
+  claim never panics
   claim fails == (reductions.sum(reduction => reduction.fewer) > booked)
   claim if succeeds {
     result.released == released_by(booked, deadlines, reductions)
