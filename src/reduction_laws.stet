@@ -1,6 +1,6 @@
 // Rules that compare two ways of reporting the same fall in numbers.
 import time { Date }
-import ./reductions { Count, Deadline, Deadlines, Reduction, release, released_by, reported_by }
+import ./reductions { Count, Deadline, Deadlines, Reduction, release, reported_by }
 
 // No deadline separates the two dates.
 spec fn in_same_period(deadlines: [Deadline], a: Date, b: Date) -> Bool {
@@ -30,11 +30,10 @@ pub proof fn splitting_gains_nothing(
   } by {
     reported_together(pieces, combined, deadline.date)
     reported_in_parts(split, others, pieces, deadline.date)
+
+    // Both lists are the others plus a part, and the two parts report the same.
     reported_in_parts(whole, others, [combined], deadline.date)
   }
-
-  reporting_more_releases_more(booked, deadlines, split, whole)
-  reporting_more_releases_more(booked, deadlines, whole, split)
 }
 
 // A family never gets less for free because it told the venue earlier.
@@ -56,21 +55,6 @@ pub proof fn telling_earlier_loses_nothing(
   prove every deadline in deadlines {
     reported_by(late, deadline.date) <= reported_by(early, deadline.date)
   }
-
-  reporting_more_releases_more(booked, deadlines, late, early)
-}
-
-proof fn reporting_more_releases_more(
-  booked: Int,
-  deadlines: [Deadline],
-  less: [Reduction],
-  more: [Reduction],
-) {
-  require every deadline in deadlines {
-    reported_by(less, deadline.date) <= reported_by(more, deadline.date)
-  }
-
-  claim released_by(booked, deadlines, less) <= released_by(booked, deadlines, more)
 }
 
 proof fn reported_together(pieces: [Reduction], combined: Reduction, date: Date) {
