@@ -24,3 +24,6 @@ SPEC.md doesn't settle these, and each changes what a family pays. The answer gi
 - Each night stands alone: a room that's used or resold on one night doesn't make up for an empty one on another.
 - A night has one rate, and an empty room is charged at all of it.
 - There's one currency, with two decimal places. Tax, service charges and deposits aren't worked out.
+- An event is refused if it drops or resells more than was booked, leaves out one of the contract's nights, or names a night or an upgrade that the contract doesn't have.
+- A file with an unknown field, or with a night or an upgrade named twice, is refused.
+- Upgrades add to one another, and none replaces another.
