@@ -29,7 +29,7 @@ It exits with 1 if it refuses a file's contents, 2 for a wrong argument or a fil
 | `minimum` (optional) | Its `amount`. Set `counts_hall` or `counts_rooms` to false to leave those out |
 | `upgrades` (optional) | For each name, a `per_meal` or a `flat` price |
 
-Deadlines go in date order. Each has a `date`, and what's `free` by then, as a whole `percent` or a `count`.
+Deadlines go in date order. Each has a `date` and its own `free` allowance, which is a whole `percent` of the booking or a `count`, on top of what earlier deadlines released.
 
 | The [event](examples/event.json) | |
 |-|-|
