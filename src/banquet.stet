@@ -6,7 +6,7 @@ import ./guarantees { ResoldTooMany, Settlement, settle, settles }
 import ./money { Money, TooLarge }
 import ./owed
 import ./reductions { ReducedBelowZero }
-import ./upgrades { Charge, NotOnMenu, Offer }
+import ./upgrades { Charge, NotOnMenu, Offer, bills_order, upgrade_cost }
 
 pub data Bill is Json {
   hall: Money,
@@ -48,6 +48,8 @@ Refusal is Shown {
 }
 
 pub fn price(contract: Contract, event: Event) -> Bill fails Refusal {
+  spec meals = owed.billed_meals(contract, event)
+
   claim never panics
   claim if succeeds { owed.fits(contract, event) }
   claim if owed.fits(contract, event) and owed.is_countable(contract, event) { succeeds }
@@ -66,7 +68,22 @@ pub fn price(contract: Contract, event: Event) -> Bill fails Refusal {
   claim if succeeds { settles(result.meals, contract.meals, event.meal_usage()) }
   claim if succeeds { settles_nights(result.nights, contract, event) }
 
-  // Every upgrade that wasn't ordered is offered.
+  claim if succeeds {
+    bills_order(result.upgrades, contract.upgrades, event.upgrades.keys(), meals)
+  }
+
+  // Every upgrade that wasn't ordered is offered, once and at its own price, and no other is.
+  claim if succeeds {
+    result.offers.map(offer => offer.name)
+      == contract.upgrades.keys().filter(name => not event.upgrades.has(name))
+  }
+
+  claim if succeeds {
+    every offer in result.offers {
+      offer.cost.units == upgrade_cost(contract.upgrades, offer.name, meals)
+    }
+  }
+
   claim if succeeds {
     every name, _ in contract.upgrades {
       event.upgrades.has(name) or any offer in result.offers { offer.name == name }

@@ -30,6 +30,16 @@ pub proof fn an_empty_room_never_costs_more(contract: Contract, fuller: Event, e
   claim if price(contract, fuller) returns before and price(contract, emptier) returns after {
     after.total <= before.total
   }
+
+  // An emptier night is charged no more, so the food and the rooms together cost no more.
+  prove every night in contract.nights.entry_list() {
+    owed.night_charge(contract, emptier, night.key, night.value)
+      <= owed.night_charge(contract, fuller, night.key, night.value)
+  }
+
+  prove owed.rooms(contract, emptier) <= owed.rooms(contract, fuller)
+  prove owed.resale(contract, emptier) >= owed.resale(contract, fuller)
+  prove owed.food(contract, emptier) == owed.food(contract, fuller)
 }
 
 // Every shortfall is just what it would be if the family had slept in the resold rooms itself.

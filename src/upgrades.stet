@@ -27,6 +27,13 @@ pub spec fn order_cost(menu: Menu, names: [Text], meals: Int) -> Int {
   names.sum(name => upgrade_cost(menu, name, meals))
 }
 
+// Each upgrade that was ordered has one charge, with its own name and its own cost.
+pub spec fn bills_order(charges: [Charge], menu: Menu, names: [Text], meals: Int) -> Bool {
+  charges.size == names.size and every i in 0..names.size {
+    charges[i].name == names[i] and charges[i].cost.units == upgrade_cost(menu, names[i], meals)
+  }
+}
+
 fn Upgrade.cost(self, meals: Count) -> Money {
   match self {
     :per_meal(price) => money.times(price, meals)
@@ -39,6 +46,7 @@ pub fn price_order(menu: Menu, ordered: Set<Text>, meals: Count) -> Order {
 
   claim succeeds == (is_on_menu and order_cost(menu, ordered.keys(), meals) <= Int.max_value())
   claim if succeeds { result.cost.units == order_cost(menu, ordered.keys(), meals) }
+  claim if succeeds { bills_order(result.charges, menu, ordered.keys(), meals) }
   claim if succeeds {
     result.cost.units == result.charges.sum(charge => charge.cost.units)
   }
@@ -72,6 +80,10 @@ pub fn offers(menu: Menu, ordered: Set<Text>, meals: Count, owed_anyway: Money) 
     }
   }
 
+  claim if succeeds {
+    result.map(offer => offer.name) == menu.keys().filter(name => not ordered.has(name))
+  }
+
   var quoted = List<Offer>()
   for name, upgrade in menu {
     if ordered.has(name) { continue }
@@ -82,7 +94,25 @@ pub fn offers(menu: Menu, ordered: Set<Text>, meals: Count, owed_anyway: Money) 
   quoted
 }
 
-pub fn Offer.is_free(self) -> Bool { @extra == 0 }
+pub fn Offer.is_free(self) -> Bool {
+  claim result == (@extra.units == 0)
+
+  @extra == 0
+}
+
+test "each upgrade that's ordered is billed under its own name" {
+  menu: Menu = Map.of_pairs([
+    ("wine", Upgrade.per_meal(2.50)),
+    ("cake", Upgrade.flat(80)),
+    ("soup", Upgrade.per_meal(3)),
+  ])
+
+  expect price_order(menu, Set.of(["soup", "wine", "cake"]), 40).charges == [
+    Charge { name: "soup", cost: 120 },
+    Charge { name: "wine", cost: 100 },
+    Charge { name: "cake", cost: 80 },
+  ]
+}
 
 test "an upgrade is free up to the last cent that's owed anyway" {
   menu: Menu = Map.of_pairs([("wine", Upgrade.per_meal(2.50)), ("cake", Upgrade.flat(100.01))])
