@@ -65,6 +65,16 @@ pub fn price(contract: Contract, event: Event) -> Bill fails Refusal {
   }
 
   claim if succeeds { result.total.units == sum_of_lines(result) }
+  claim if succeeds {
+    result.hall == contract.hall and result.extras == event.extras
+  }
+
+  claim if succeeds { result.spending.minimum == contract.minimum.amount }
+  claim if succeeds {
+    result.spending.resale_credit.units
+      == if contract.minimum.counts_rooms { owed.resale(contract, event) } else { 0 }
+  }
+
   claim if succeeds { settles(result.meals, contract.meals, event.meal_usage()) }
   claim if succeeds { settles_nights(result.nights, contract, event) }
 
@@ -168,7 +178,13 @@ fn settle_nights(contract: Contract, event: Event) -> Bedrooms {
   }
 
   var nights = List<Night>(), charge: Money = 0, resale: Money = 0
-  for night in contract.nights.entry_list() {
+  for at, night in contract.nights.entry_list() {
+    // These say what the two sums hold, without which the proof is slow and easily lost.
+    invariant charge.units == contract.nights.entry_list()[..at]
+      .sum(done => owed.night_charge(contract, event, done.key, done.value))
+    invariant resale.units == contract.nights.entry_list()[..at]
+      .sum(done => owed.night_resale(event, done.key, done.value))
+
     date = night.key
 
     // Taking a missing night as empty would charge for the whole block.

@@ -14,6 +14,14 @@ pub proof fn an_empty_chair_never_costs_more(contract: Contract, event: Event, a
       and price(contract, Event { ..event, attended }) returns emptier {
     emptier.total <= fuller.total
   }
+
+  // No more meals are billed, so the food costs no more, and the rooms are as they were.
+  spec smaller = Event { ..event, attended }
+  prove owed.billed_meals(contract, smaller) <= owed.billed_meals(contract, event)
+  prove owed.food(contract, smaller) <= owed.food(contract, event)
+  prove owed.rooms(contract, smaller) == owed.rooms(contract, event)
+  prove owed.resale(contract, smaller) == owed.resale(contract, event)
+  prove owed.total(contract, smaller) <= owed.total(contract, event)
 }
 
 // The same goes for a room that's left empty, and a resale can only help.

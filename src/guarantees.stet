@@ -1,6 +1,8 @@
 // Settles one guarantee, which is either the meals or one night's bedrooms.
 import ./money { Money }
-import ./reductions { Count, Deadlines, Period, Reduction, Release, release, released_by }
+import ./reductions {
+  Count, Deadlines, Period, Reduction, Release, accounts_for, release, released_by,
+}
 
 pub data Guarantee { booked: Count, price: Money, deadlines: Deadlines }
 
@@ -73,6 +75,7 @@ pub fn settle(guarantee: Guarantee, usage: Usage) -> Settlement {
 pub spec fn settles(settlement: Settlement, guarantee: Guarantee, usage: Usage) -> Bool {
   settlement.booked == guarantee.booked
     and settlement.price == guarantee.price
+    and accounts_for(settlement.periods, guarantee.booked, guarantee.deadlines, usage.reductions)
     and settlement.guaranteed == guaranteed_count(guarantee, usage)
     and settlement.released == guarantee.booked - settlement.guaranteed
     and settlement.used == usage.used

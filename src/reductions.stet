@@ -44,6 +44,23 @@ pub spec fn released_by(booked: Int, deadlines: [Deadline], reductions: [Reducti
   min(earlier + allowed(booked, last.free), reported_by(reductions, last.date))
 }
 
+// There's a period for each deadline, and it says how things stood on that day.
+pub spec fn accounts_for(
+  periods: [Period],
+  booked: Int,
+  deadlines: [Deadline],
+  reductions: [Reduction],
+) -> Bool {
+  opaque
+
+  periods.size == deadlines.size and every i in 0..deadlines.size {
+    periods[i].deadline == deadlines[i].date
+      and periods[i].allowance == allowed(booked, deadlines[i].free)
+      and periods[i].reported == reported_by(reductions, deadlines[i].date)
+      and periods[i].released == released_by(booked, deadlines[..i + 1], reductions)
+  }
+}
+
 pub fn Allowance.out_of(self, booked: Count) -> Count {
   claim result == allowed(booked, self)
 
@@ -60,6 +77,8 @@ pub fn release(booked: Count, deadlines: Deadlines, reductions: [Reduction]) -> 
   claim if succeeds {
     result.released == released_by(booked, deadlines, reductions)
   }
+
+  claim if succeeds { accounts_for(result.periods, booked, deadlines, reductions) }
 
   // Nothing is free that wasn't reported, or that the contract doesn't allow.
   claim if succeeds {
