@@ -3,7 +3,7 @@
 import ./banquet { price }
 import ./booking { Contract, Event }
 import ./owed
-import ./reductions { Count }
+import ./reductions { Count, Deadline, Reduction, released_by, reported_by }
 import ./upgrades { Offer }
 
 // If an uneaten meal were charged again as a spending shortfall, a no-show would raise the bill.
@@ -81,6 +81,66 @@ pub proof fn a_resold_room_is_never_a_shortfall(
   prove owed.resale(contract, slept_in) == 0
   prove owed.rooms(contract, resold) + owed.resale(contract, resold)
     == owed.rooms(contract, slept_in)
+}
+
+// Telling the venue earlier, or telling it of more, never raises the bill. Splitting a reduction
+// within a period reports the same by each deadline, so it can't change the total either way.
+pub proof fn telling_the_venue_never_costs_more(contract: Contract, prompt: Event, slow: Event) {
+  require identical(slow, Event {
+    ..prompt,
+    guest_reductions: slow.guest_reductions,
+    nights: slow.nights,
+  })
+
+  require reports_as_much(prompt.guest_reductions, slow.guest_reductions, contract.meals.deadlines)
+  require every date, _ in contract.nights {
+    prompt.nights.get(date) is some(early)
+      and slow.nights.get(date) is some(late)
+      and early.used == late.used
+      and early.resold == late.resold
+      and reports_as_much(early.reductions, late.reductions, contract.room_deadlines)
+  }
+
+  claim if price(contract, prompt) returns bill and price(contract, slow) returns other {
+    bill.total <= other.total
+  }
+
+  releases_as_much(
+    contract.meals.booked, contract.meals.deadlines, prompt.guest_reductions, slow.guest_reductions,
+  )
+  prove owed.billed_meals(contract, prompt) <= owed.billed_meals(contract, slow)
+  prove owed.food(contract, prompt) <= owed.food(contract, slow)
+  prove every night in contract.nights.entry_list() {
+    owed.night_charge(contract, prompt, night.key, night.value)
+      <= owed.night_charge(contract, slow, night.key, night.value)
+  } by {
+    if prompt.nights.get(night.key) is some(early) and slow.nights.get(night.key) is some(late) {
+      releases_as_much(
+        night.value.booked, contract.room_deadlines, early.reductions, late.reductions,
+      )
+    }
+  }
+
+  prove owed.rooms(contract, prompt) <= owed.rooms(contract, slow)
+  prove owed.resale(contract, prompt) == owed.resale(contract, slow)
+  prove owed.total(contract, prompt) <= owed.total(contract, slow)
+}
+
+spec fn reports_as_much(more: [Reduction], less: [Reduction], deadlines: [Deadline]) -> Bool {
+  every deadline in deadlines {
+    reported_by(more, deadline.date) >= reported_by(less, deadline.date)
+  }
+}
+
+proof fn releases_as_much(
+  booked: Count,
+  deadlines: [Deadline],
+  more: [Reduction],
+  less: [Reduction],
+) {
+  require reports_as_much(more, less, deadlines)
+
+  claim released_by(booked, deadlines, more) >= released_by(booked, deadlines, less)
 }
 
 // Ordering an upgrade raises the bill by the `extra` that it was offered at, so a free one is free.

@@ -51,6 +51,12 @@ pub fn settle(guarantee: Guarantee, usage: Usage) -> Settlement {
     result.short + usage.resold + usage.used + result.released == guarantee.booked
   }
 
+  // The venue is paid for all that was guaranteed, unless it sold that to someone else.
+  claim if succeeds {
+    result.used_charge.units + result.shortfall_charge.units
+      >= guarantee.price.units * (guarantee.booked - result.released - usage.resold)
+  }
+
   if usage.resold > guarantee.booked { fail ResoldTooMany {} }
   Release { periods, released } = release(guarantee.booked, guarantee.deadlines, usage.reductions)
   guaranteed = guarantee.booked - released

@@ -1,6 +1,8 @@
-// Rules that compare two ways of reporting the same fall in numbers.
+// Rules that compare two ways of reporting the same fall in numbers, or of releasing it.
 import time { Date }
-import ./reductions { Count, Deadline, Deadlines, Reduction, release, reported_by }
+import ./reductions {
+  Count, Deadline, Deadlines, Reduction, allowed, release, released_by, reported_by,
+}
 
 // No deadline separates the two dates.
 spec fn in_same_period(deadlines: [Deadline], a: Date, b: Date) -> Bool {
@@ -54,6 +56,66 @@ pub proof fn telling_earlier_loses_nothing(
 
   prove every deadline in deadlines {
     reported_by(late, deadline.date) <= reported_by(early, deadline.date)
+  }
+}
+
+// `totals` is one way to release a booking: how many have gone by each deadline. The contract
+// permits it if no deadline releases more than its allowance, or any that weren't reported by then.
+spec fn is_permitted(
+  totals: [Int],
+  booked: Int,
+  deadlines: [Deadline],
+  reductions: [Reduction],
+) -> Bool {
+  totals.size == deadlines.size and every i in 0..deadlines.size {
+    earlier = if i == 0 { 0 } else { totals[i - 1] }
+    earlier <= totals[i] <= earlier + allowed(booked, deadlines[i].free)
+      and totals[i] <= reported_by(reductions, deadlines[i].date)
+  }
+}
+
+// The venue never gives up more than the contract permits.
+pub proof fn what_is_released_is_permitted(
+  booked: Count,
+  deadlines: Deadlines,
+  reductions: [Reduction],
+) {
+  claim if release(booked, deadlines, reductions) returns granted {
+    totals = granted.periods.map(period => period.released)
+    is_permitted(totals, booked, deadlines, reductions)
+      and granted.released == (totals.last() else 0)
+  }
+}
+
+// A family couldn't have done better by using the allowances in some other way.
+pub proof fn nothing_permitted_releases_more(
+  booked: Count,
+  deadlines: Deadlines,
+  reductions: [Reduction],
+  totals: [Int],
+) {
+  require is_permitted(totals, booked, deadlines, reductions)
+
+  claim if release(booked, deadlines, reductions) returns granted {
+    granted.released >= (totals.last() else 0)
+  }
+
+  never_behind(booked, deadlines, reductions, totals, deadlines.size)
+}
+
+proof fn never_behind(
+  booked: Count,
+  deadlines: [Deadline],
+  reductions: [Reduction],
+  totals: [Int],
+  passed: Int,
+) {
+  require is_permitted(totals, booked, deadlines, reductions), 0 <= passed <= deadlines.size
+
+  claim released_by(booked, deadlines[..passed], reductions) >= (totals[..passed].last() else 0)
+
+  if passed > 0 {
+    never_behind(booked, deadlines, reductions, totals, passed - 1)
   }
 }
 
