@@ -54,6 +54,8 @@ pub fn price(contract: Contract, event: Event) -> Bill fails Refusal {
   claim if succeeds { owed.fits(contract, event) }
   claim if owed.fits(contract, event) and owed.is_countable(contract, event) { succeeds }
 
+  claim if fails refusal { is_true_reason(refusal, contract, event) }
+
   // The amounts are the ones that the contract calls for, and the lines add up to the total.
   claim if succeeds { result.total.units == owed.total(contract, event) }
   claim if succeeds {
@@ -106,6 +108,24 @@ pub fn price(contract: Contract, event: Event) -> Bill fails Refusal {
   }
 
   work_out(contract, event) catch TooLarge(_) { fail Refusal.too_large }
+}
+
+// A refusal names something that's really wrong, so that the family knows what to mend.
+spec fn is_true_reason(refusal: Refusal, contract: Contract, event: Event) -> Bool {
+  match refusal {
+    :too_many_guests_dropped =>
+      event.guest_reductions.sum(reduction => reduction.fewer) > contract.meals.booked
+    :too_many_rooms_dropped(date) => contract.nights.get(date) is some(block)
+      and event.nights.get(date) is some(usage)
+      and usage.reductions.sum(reduction => reduction.fewer) > block.booked
+    :too_many_resold(date) => contract.nights.get(date) is some(block)
+      and event.nights.get(date) is some(usage)
+      and usage.resold > block.booked
+    :night_not_booked(date) => event.nights.has(date) and not contract.nights.has(date)
+    :night_not_reported(date) => contract.nights.has(date) and not event.nights.has(date)
+    :unknown_upgrade(name) => event.upgrades.has(name) and not contract.upgrades.has(name)
+    :too_large => not owed.is_countable(contract, event)
+  }
 }
 
 spec fn sum_of_lines(bill: Bill) -> Int {
@@ -166,6 +186,11 @@ fn settle_nights(contract: Contract, event: Event) -> Bedrooms {
 
   claim if succeeds { owed.nights_fit(contract, event) }
   claim if owed.nights_fit(contract, event) and is_countable { succeeds }
+  claim if fails TooLarge(_) { not is_countable }
+  claim if fails Refusal(refusal) {
+    refusal is not :too_large and is_true_reason(refusal, contract, event)
+  }
+
   claim if succeeds { settles_nights(result.nights, contract, event) }
   claim if succeeds { result.charge.units == owed.rooms(contract, event) }
   claim if succeeds { result.resale.units == owed.resale(contract, event) }
@@ -186,6 +211,12 @@ fn settle_nights(contract: Contract, event: Event) -> Bedrooms {
       .sum(done => owed.night_resale(event, done.key, done.value))
 
     date = night.key
+    prove contract.nights.get(date) == night.value  // A refusal is judged by its date alone.
+
+    // If this night overflows, then so would the whole.
+    prove charge.units + owed.night_charge(contract, event, date, night.value)
+      <= owed.rooms(contract, event)
+    prove resale.units + owed.night_resale(event, date, night.value) <= owed.resale(contract, event)
 
     // Taking a missing night as empty would charge for the whole block.
     usage = event.nights.get(date) else fail Refusal.night_not_reported(date)

@@ -1,7 +1,8 @@
 // Settles one guarantee, which is either the meals or one night's bedrooms.
-import ./money { Money }
+import ./money { Money, TooLarge }
 import ./reductions {
-  Count, Deadlines, Period, Reduction, Release, accounts_for, release, released_by,
+  Count, Deadlines, Period, ReducedBelowZero, Reduction, Release, accounts_for, release,
+  released_by,
 }
 
 pub data Guarantee { booked: Count, price: Money, deadlines: Deadlines }
@@ -44,6 +45,12 @@ pub fn settle(guarantee: Guarantee, usage: Usage) -> Settlement {
 
   claim if not is_possible(guarantee, usage) { fails }
   claim if is_possible(guarantee, usage) and cents <= Int.max_value() { succeeds }
+  claim if fails ResoldTooMany(_) { usage.resold > guarantee.booked }
+  claim if fails ReducedBelowZero(_) {
+    usage.reductions.sum(reduction => reduction.fewer) > guarantee.booked
+  }
+
+  claim if fails TooLarge(_) { cents > Int.max_value() }
   claim if succeeds { settles(result, guarantee, usage) }
 
   // The shortfall never reaches a room that was resold, used or released.

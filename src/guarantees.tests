@@ -1,4 +1,3 @@
-import ./reductions { ReducedBelowZero }
 import ./samples { fewer_on, free_by }
 
 // Twenty rooms at 150.00, of which five may go by the 10th.

@@ -1,5 +1,5 @@
 // Prices the menu upgrades that were ordered, and quotes the others.
-import ./money { Money }
+import ./money { Money, TooLarge }
 import ./reductions { Count }
 
 // A price per meal applies to every meal that's billed, eaten or not.
@@ -45,6 +45,8 @@ pub fn price_order(menu: Menu, ordered: Set<Text>, meals: Count) -> Order {
   spec is_on_menu = every name in ordered { menu.has(name) }
 
   claim succeeds == (is_on_menu and order_cost(menu, ordered.keys(), meals) <= Int.max_value())
+  claim if fails NotOnMenu(missing) { ordered.has(missing.name) and not menu.has(missing.name) }
+  claim if fails TooLarge(_) { order_cost(menu, ordered.keys(), meals) > Int.max_value() }
   claim if succeeds { result.cost.units == order_cost(menu, ordered.keys(), meals) }
   claim if succeeds { bills_order(result.charges, menu, ordered.keys(), meals) }
   claim if succeeds {
