@@ -128,7 +128,7 @@ spec fn is_true_reason(refusal: Refusal, contract: Contract, event: Event) -> Bo
   }
 }
 
-spec fn sum_of_lines(bill: Bill) -> Int {
+pub spec fn sum_of_lines(bill: Bill) -> Int {
   food = charged(bill.meals) + bill.upgrades.sum(charge => charge.cost.units) + bill.extras.units
   rooms = bill.nights.sum(night => charged(night.rooms))
   bill.hall.units + food + rooms + bill.spending.shortfall.units
@@ -143,7 +143,7 @@ spec fn settles_nights(nights: [Night], contract: Contract, event: Event) -> Boo
   }
 }
 
-spec fn charged(settlement: Settlement) -> Int {
+pub spec fn charged(settlement: Settlement) -> Int {
   settlement.used_charge.units + settlement.shortfall_charge.units
 }
 

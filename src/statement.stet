@@ -1,11 +1,16 @@
 // Lays a bill out for the family to read.
 import unicode
-import ./banquet { Bill, Spending }
+import ./banquet { Bill, Night, Spending, charged, sum_of_lines }
+import ./booking { Contract, Event }
 import ./guarantees { Settlement }
 import ./money { Money }
 import ./upgrades { Offer }
 
 type Row = List<Text>
+
+data Line { label: Text, detail: Text = "", amount: Money }
+
+fn Line.row(self) -> Row { [@label, @detail, shown(@amount)] }
 
 pub fn render(bill: Bill) -> Text {
   var sections: List<Text> = [charges(bill), guarantee("Meals", bill.meals)]
@@ -19,34 +24,88 @@ pub fn render(bill: Bill) -> Text {
 }
 
 fn charges(bill: Bill) -> Text {
-  var rows: List<Row> = [["Hall", "", shown(bill.hall)]]
-  rows += settlement_rows(bill.meals, "Meals eaten", "Meal shortfall")
-  for charge in bill.upgrades {
-    rows.push(["Upgrade: {charge.name}", "", shown(charge.cost)])
-  }
-
-  if bill.extras > 0 { rows.push(["Other food and drink", "", shown(bill.extras)]) }
-  for night in bill.nights {
-    rows += settlement_rows(night.rooms, "Rooms on {night.date}", "Room shortfall on {night.date}")
-  }
-
-  if bill.spending.shortfall > 0 {
-    rows.push(["Spending shortfall", "", shown(bill.spending.shortfall)])
-  }
-
-  rows.push(["Total", "", shown(bill.total)])
-
+  total = Line { label: "Total", amount: bill.total }
+  rows = (lines(bill) + [total]).map(line => line.row())
   section("Bill", unicode.format_table(rows, [:left, :right, :right]))
 }
 
-fn settlement_rows(settlement: Settlement, used_label: Str, short_label: Str) -> List<Row> {
-  price = shown(settlement.price)
-  var rows: List<Row> = [[used_label, "{settlement.used} x {price}", shown(settlement.used_charge)]]
-  if settlement.short > 0 {
-    rows.push([short_label, "{settlement.short} x {price}", shown(settlement.shortfall_charge)])
+// The lines above the total. Their amounts stay numbers until `row`, so that claims can add them.
+fn lines(bill: Bill) -> List<Line> {
+  claim if is_tidy(bill.meals) and every night in bill.nights { is_tidy(night.rooms) } {
+    sum_of(result) == sum_of_lines(bill)
   }
 
-  rows
+  claim every charge in bill.upgrades {
+    any line in result {
+      line.label == "Upgrade: {charge.name}" and line.amount == charge.cost
+    }
+  }
+
+  var listed: List<Line> = [Line { label: "Hall", amount: bill.hall }]
+  listed += settlement_lines(bill.meals, "Meals eaten", "Meal shortfall")
+  listed += bill.upgrades.map(charge => Line {
+    label: "Upgrade: {charge.name}",
+    amount: charge.cost,
+  })
+
+  if bill.extras > 0 {
+    listed.push(Line { label: "Other food and drink", amount: bill.extras })
+  }
+
+  listed += room_lines(bill.nights)
+  if bill.spending.shortfall > 0 {
+    listed.push(Line { label: "Spending shortfall", amount: bill.spending.shortfall })
+  }
+
+  listed
+}
+
+fn room_lines(nights: [Night]) -> List<Line> {
+  claim if every night in nights { is_tidy(night.rooms) } {
+    sum_of(result) == nights.sum(night => charged(night.rooms))
+  }
+
+  var listed = List<Line>()
+  for night in nights {
+    date = night.date
+    listed += settlement_lines(night.rooms, "Rooms on {date}", "Room shortfall on {date}")
+  }
+
+  listed
+}
+
+fn settlement_lines(settlement: Settlement, used_label: Str, short_label: Str) -> List<Line> {
+  claim if is_tidy(settlement) { sum_of(result) == charged(settlement) }
+
+  price = shown(settlement.price)
+  var listed: List<Line> = [
+    Line {
+      label: used_label,
+      detail: "{settlement.used} x {price}",
+      amount: settlement.used_charge,
+    },
+  ]
+  if settlement.short > 0 {
+    listed.push(Line {
+      label: short_label,
+      detail: "{settlement.short} x {price}",
+      amount: settlement.shortfall_charge,
+    })
+  }
+
+  listed
+}
+
+// A family that adds up the lines of its bill gets the total.
+pub proof fn the_lines_add_up(contract: Contract, event: Event) {
+  claim if banquet.price(contract, event) returns bill { sum_of(lines(bill)) == bill.total.units }
+}
+
+spec fn sum_of(listed: [Line]) -> Int { listed.sum(line => line.amount.units) }
+
+// Nothing is charged for a shortfall unless there is one.
+spec fn is_tidy(settlement: Settlement) -> Bool {
+  settlement.short > 0 or settlement.shortfall_charge == 0
 }
 
 // Shows how the booking came down to the shortfall, a deadline at a time.
@@ -78,12 +137,16 @@ fn minimum(spending: Spending) -> Text {
 
 fn offers(quoted: [Offer]) -> Text {
   var rows: List<Row> = [["", "Price", "Adds to the bill"]]
-  for offer in quoted {
-    added = if offer.is_free() { "nothing" } else { shown(offer.extra) }
-    rows.push([offer.name, shown(offer.cost), added])
-  }
+  for offer in quoted { rows.push([offer.name, shown(offer.cost), added(offer)]) }
 
   section("Upgrades, each by itself", unicode.format_table(rows, [:left, :right, :right]))
+}
+
+fn added(offer: Offer) -> Text {
+  claim (result == "nothing") == (offer.extra.units == 0)
+  claim if offer.extra.units > 0 { result == shown(offer.extra) }
+
+  if offer.is_free() { "nothing" } else { shown(offer.extra) }
 }
 
 fn section(title: Str, body: Str) -> Text {

@@ -1,0 +1,76 @@
+import ./booking { Block, Minimum }
+import ./guarantees { Guarantee, Usage }
+import ./money { Amount }
+import ./samples { fewer_on, free_by, march }
+import ./upgrades { Upgrade }
+
+test "a single meal, room or cent is never left off the bill" {
+  contract = Contract {
+    hall: 0.01,
+    meals: Guarantee { booked: 3, price: 0.01, deadlines: [free_by(10, 50)] },
+    nights: Map.of_pairs([(march(27), Block { booked: 3, price: 0.01 })]),
+    minimum: Minimum { amount: 0.11 },
+    upgrades: Map.of_pairs([
+      ("mints", Upgrade.flat(0.01)),
+      ("lemon", Upgrade.per_meal(0.01)),
+      ("candle", Upgrade.flat(0.01)),
+      ("straws", Upgrade.flat(0.02)),
+      ("napkins", Upgrade.flat(1)),
+    ]),
+  }
+
+  event = Event {
+    guest_reductions: [fewer_on(1, 1)],
+    attended: 1,
+    nights: Map.of_pairs([(march(27), Usage { used: 1, resold: 1 })]),
+    upgrades: Set.of(["lemon", "mints"]),
+    extras: 0.01,
+  }
+
+  expect render(banquet.price(contract, event)) == """
+    Bill
+      Hall                                    0.01
+      Meals eaten                   1 x 0.01  0.01
+      Meal shortfall                1 x 0.01  0.01
+      Upgrade: lemon                          0.02
+      Upgrade: mints                          0.01
+      Other food and drink                    0.01
+      Rooms on 2027-03-27           1 x 0.01  0.01
+      Room shortfall on 2027-03-27  1 x 0.01  0.01
+      Spending shortfall                      0.01
+      Total                                   0.10
+
+    Meals
+      3 booked
+      By 2027-03-10: 1 fewer in all, 1 released free (up to 1 allowed)
+      2 guaranteed, 1 used, 1 short
+
+    Rooms on 2027-03-27
+      3 booked
+      3 guaranteed, 1 used, 1 resold, 1 short
+
+    Spending
+      Minimum                  0.11
+      Charges that count       0.09
+      Credit for resold rooms  0.01
+      Shortfall                0.01
+
+    Upgrades, each by itself
+               Price  Adds to the bill
+      candle    0.01           nothing
+      straws    0.02              0.01
+      napkins   1.00              0.99
+
+    """
+}
+
+test shown {
+  0                             => "0.00"
+  999.99                        => "999.99"
+  1000                          => "1,000.00"
+  Amount.units(Int.max_value()) => "92,233,720,368,547,758.07"
+}
+
+test "an amount reads back to the cent" (amount: Money) {
+  expect shown(amount).replace(",", "").replace(".", "").to_int() == amount.units
+}
