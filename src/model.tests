@@ -6,12 +6,14 @@ import ./guarantees { Guarantee, Usage }
 import ./money { Amount }
 import ./reductions { Allowance, Deadline, Deadlines, Percent, Reduction }
 import ./samples { fewer_on, march }
+import ./statement
 import ./upgrades { Upgrade }
 
 // Numbers and days are few, so that reductions often share a period or fall on a deadline.
 type Few = Int where 0 <= it <= 12
 type Day = Int where 1 <= it <= 6
 type Cents = Int where 0 <= it <= 500
+type Near = Int where -2 <= it <= 120
 type Free = share(Percent) | number(Few)
 
 // The allowance, if any, whose deadline is on each of days 1 to 5.
@@ -33,6 +35,8 @@ data Party {
   room_calendar: Calendar,
   treats: Treats,
   minimum_dollars: Cents,
+  // If it's given, the minimum is set so that the party misses it by this much.
+  cents_short: Near?,
   counts_hall: Bool,
   counts_rooms: Bool,
 }
@@ -40,24 +44,36 @@ data Party {
 fn Line.booked(self) -> Int { @kept + @drop_days.size }
 fn Stay.rooms_resold(self) -> Int { @resold % (@line.booked() + 1) }
 
-fn model_billed(line: Line, calendar: Calendar, resold: Int) -> Int {
+fn model_allowance(line: Line, free: Free) -> Int {
+  match free {
+    :number(count) => count
+    :share(percent) => {
+      var allowance = 0
+      while (allowance + 1) * 100 <= line.booked() * percent { allowance += 1 }
+      allowance
+    }
+  }
+}
+
+// How many are still guaranteed at the end of `last_day`.
+fn model_guaranteed(line: Line, calendar: Calendar, last_day: Int = 5) -> Int {
   var guaranteed = line.booked(), waiting = 0
-  for day in 1..=5 {
+  for day in 1..=last_day {
     waiting += line.drop_days.count(dropped => dropped == day)
     free = calendar[day - 1] else continue
     var freed = 0
-    while waiting > 0 {
-      is_allowed = match free {
-        :share(percent) => (freed + 1) * 100 <= line.booked() * percent
-        :number(count) => freed + 1 <= count
-      }
-
-      if not is_allowed { break }
+    while waiting > 0 and freed < model_allowance(line, free) {
       freed += 1
       waiting -= 1
       guaranteed -= 1
     }
   }
+
+  guaranteed
+}
+
+fn model_billed(line: Line, calendar: Calendar, resold: Int) -> Int {
+  guaranteed = model_guaranteed(line, calendar)
 
   // The family fills the first places, and the hotel's other customers fill the next.
   var billed: Int = line.used
@@ -68,7 +84,8 @@ fn model_billed(line: Line, calendar: Calendar, resold: Int) -> Int {
   billed
 }
 
-fn model_total(party: Party) -> Int {
+// What's paid before any spending shortfall, and how much of the minimum is still to be met.
+fn model_spending(party: Party, minimum: Int) -> (Int, Int) {
   meals = model_billed(party.meals, party.meal_calendar, 0)
   var paid = party.hall + party.extras + meals * party.meals.cents
   for treat in party.treats {
@@ -77,7 +94,7 @@ fn model_total(party: Party) -> Int {
     }
   }
 
-  var needed = party.minimum_dollars * 100
+  var needed = minimum
   if not party.counts_hall { needed += party.hall }
   for stay in party.stays {
     rooms = model_billed(stay.line, party.room_calendar, stay.rooms_resold()) * stay.line.cents
@@ -85,7 +102,122 @@ fn model_total(party: Party) -> Int {
     needed += if party.counts_rooms { -stay.rooms_resold() * stay.line.cents } else { rooms }
   }
 
-  max(paid, needed)
+  (paid, needed - paid)
+}
+
+fn model_total(party: Party, minimum: Int) -> Int {
+  (paid, missing) = model_spending(party, minimum)
+  paid + max(missing, 0)
+}
+
+fn model_counted(party: Party) -> Int { -model_spending(party, 0).1 }
+
+fn Party.minimum(self) -> Int {
+  short = @cents_short else return @minimum_dollars * 100
+  max(model_counted(self) + short, 0)
+}
+
+// What the party's total would rise by if it also ordered the treat at `i`.
+fn model_extra(party: Party, i: Int) -> Int {
+  var upgraded = copy party
+  upgraded.treats[i].is_ordered = true
+  model_total(upgraded, party.minimum()) - model_total(party, party.minimum())
+}
+
+fn dollars(cents: Int) -> Text { "{(cents / 100).with_commas()}.{(cents % 100).zero_pad(2)}" }
+
+fn times(count: Int, cents: Int) -> Text { "{count} x {dollars(cents)} {dollars(count * cents)}" }
+
+fn model_cost(party: Party, treat: Treat) -> Int {
+  treat.cents
+    * if treat.is_per_meal { model_billed(party.meals, party.meal_calendar, 0) } else { 1 }
+}
+
+// The lines that should be printed, with single spaces between their words.
+fn model_statement(party: Party) -> List<Text> {
+  var lines = model_charges(party) + model_account("Meals", party.meals, party.meal_calendar, 0)
+  for i, stay in party.stays {
+    lines += model_account(
+      "Rooms on 2027-03-{20 + i}",
+      stay.line,
+      party.room_calendar,
+      stay.rooms_resold(),
+    )
+  }
+
+  lines + model_minimum(party) + model_offers(party)
+}
+
+fn model_charges(party: Party) -> List<Text> {
+  var lines: List<Text> = ["Bill", "Hall {dollars(party.hall)}"]
+  lines.push("Meals eaten {times(party.meals.used, party.meals.cents)}")
+  uneaten = model_billed(party.meals, party.meal_calendar, 0) - party.meals.used
+  if uneaten != 0 {
+    lines.push("Meal shortfall {times(uneaten, party.meals.cents)}")
+  }
+
+  for i, treat in party.treats {
+    if treat.is_ordered {
+      lines.push("Upgrade: {i} {dollars(model_cost(party, treat))}")
+    }
+  }
+
+  if party.extras != 0 { lines.push("Other food and drink {dollars(party.extras)}") }
+  for i, stay in party.stays {
+    lines.push("Rooms on 2027-03-{20 + i} {times(stay.line.used, stay.line.cents)}")
+    empty = model_billed(stay.line, party.room_calendar, stay.rooms_resold()) - stay.line.used
+    if empty != 0 {
+      lines.push("Room shortfall on 2027-03-{20 + i} {times(empty, stay.line.cents)}")
+    }
+  }
+
+  (_, missing) = model_spending(party, party.minimum())
+  if missing > 0 { lines.push("Spending shortfall {dollars(missing)}") }
+  lines.push("Total {dollars(model_total(party, party.minimum()))}")
+  lines
+}
+
+fn model_account(title: Str, line: Line, calendar: Calendar, resold: Int) -> List<Text> {
+  var lines: List<Text> = ["", title, "{line.booked()} booked"]
+  for day in 1..=5 {
+    allowance = model_allowance(line, calendar[day - 1] else continue)
+    told = line.drop_days.count(dropped => dropped <= day)
+    freed = model_guaranteed(line, calendar, day - 1) - model_guaranteed(line, calendar, day)
+    lines.push(
+      "By 2027-03-0{day}: {told} fewer in all, {freed} released free (up to {allowance} allowed)"
+    )
+  }
+
+  resale: Text = if resold == 0 { "" } else { "{resold} resold, " }
+  short = model_billed(line, calendar, resold) - line.used
+  lines.push(
+    "{model_guaranteed(line, calendar)} guaranteed, {line.used} used, {resale}{short} short"
+  )
+  lines
+}
+
+fn model_minimum(party: Party) -> List<Text> {
+  if party.minimum() == 0 { return [] }
+  resale = party.stays.sum(stay => stay.rooms_resold() * stay.line.cents)
+  credit = if party.counts_rooms { resale } else { 0 }
+  var lines: List<Text> = ["", "Spending", "Minimum {dollars(party.minimum())}"]
+  lines.push("Charges that count {dollars(model_counted(party) - credit)}")
+  if credit != 0 { lines.push("Credit for resold rooms {dollars(credit)}") }
+  lines.push("Shortfall {dollars(max(party.minimum() - model_counted(party), 0))}")
+  lines
+}
+
+fn model_offers(party: Party) -> List<Text> {
+  if party.treats.all(treat => treat.is_ordered) { return [] }
+  var lines: List<Text> = ["", "Upgrades, each by itself", "Price Adds to the bill"]
+  for i, treat in party.treats {
+    if treat.is_ordered { continue }
+    extra = model_extra(party, i)
+    added: Text = if extra == 0 { "nothing" } else { dollars(extra) }
+    lines.push("{i} {dollars(model_cost(party, treat))} {added}")
+  }
+
+  lines
 }
 
 fn deadlines_of(calendar: Calendar) -> Deadlines {
@@ -118,7 +250,7 @@ fn bill_of(party: Party, is_combined: Bool) -> banquet.Bill {
     },
     room_deadlines: deadlines_of(party.room_calendar),
     minimum: Minimum {
-      amount: Amount(party.minimum_dollars),
+      amount: Amount.units(party.minimum()),
       counts_hall: party.counts_hall,
       counts_rooms: party.counts_rooms,
     },
@@ -160,14 +292,11 @@ fn bill_of(party: Party, is_combined: Bool) -> banquet.Bill {
 
 test "the total and the offers agree with the model" (party: Party) {
   bill = bill_of(party, is_combined: false)
-  expect bill.total.units == model_total(party)
+  expect bill.total.units == model_total(party, party.minimum())
 
   var expected = List<(Text, Int)>()
   for i, treat in party.treats {
-    if treat.is_ordered { continue }
-    var upgraded = copy party
-    upgraded.treats[i].is_ordered = true
-    expected.push(("{i}", model_total(upgraded) - model_total(party)))
+    if not treat.is_ordered { expected.push(("{i}", model_extra(party, i))) }
   }
 
   expect bill.offers.map(offer => (offer.name, offer.extra.units)) == expected
@@ -175,4 +304,29 @@ test "the total and the offers agree with the model" (party: Party) {
 
 test "combining reductions changes nothing on the bill" (party: Party) {
   expect bill_of(party, is_combined: true) == bill_of(party, is_combined: false)
+}
+
+test "every line of the printed bill agrees with the model" (party: Party) {
+  printed = statement.render(bill_of(party, is_combined: false))
+  expect printed.lines().map(line => line.words().list().join(" ")) == model_statement(party)
+}
+
+// This does what a family would do with a calculator, and knows nothing of how a bill is priced.
+test "the printed amounts add up to the printed total" (party: Party) {
+  printed = statement.render(bill_of(party, is_combined: false))
+  rows = printed.cut_text("\n\n").0.lines()[1..].map(line => line.words().list())
+  for words in rows {
+    if words.find("x") is some(at) {
+      expect digits_of(words[at - 1]) * digits_of(words[at + 1]) == digits_of(words[at + 2])
+    }
+  }
+
+  amounts = rows.map(words => digits_of(words[words.size - 1]))
+  expect rows[rows.size - 1][0] == "Total"
+  expect amounts[..amounts.size - 1].sum() == amounts.last()
+}
+
+// Reads a count as itself, and an amount as its cents.
+fn digits_of(word: Str) -> Int {
+  word.replace(",", "").replace(".", "").to_int() else panic("that isn't a number")
 }
