@@ -23,6 +23,7 @@ pub data Night { date: Date, rooms: Settlement }
 
 // `counted` is all that counts toward the minimum, including `resale_credit`.
 pub data Spending { minimum: Money, counted: Money, resale_credit: Money, shortfall: Money }
+  where resale_credit <= counted
 
 pub type Refusal =
   | too_many_guests_dropped

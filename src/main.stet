@@ -1,6 +1,8 @@
 // banquet [--json] CONTRACT EVENT
 //
 // Reads a contract and an event from JSON files, and prints the bill.
+must only panic explicitly
+
 import cli
 import io
 import json { Json }
@@ -30,6 +32,11 @@ fn load<T: Json + Owned>(file: cli.File) -> T {
 }
 
 fn run(options: Options) {
+  // What's printed is the bill that was priced, whole and with nothing added.
+  claim if succeeds and not options.is_json {
+    any banquet.price(_, _) returned bill { io.printed() == statement.render(bill).bytes }
+  }
+
   contract = load<Contract>(options.contract)
   event = load<Event>(options.event)
   bill = banquet.price(contract, event) catch refusal { fail Failure.refused(refusal.text()) }

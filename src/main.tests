@@ -4,6 +4,7 @@ import server/scenarios { CommandResult, run_command, start_command, write_file 
 const sample_contract: Str = embed "../examples/contract.json"
 const sample_event: Str = embed "../examples/event.json"
 const sample_bill: Str = embed "../examples/bill.txt"
+const sample_json_bill: Str = embed "../examples/bill.json"
 
 // Runs a test's commands on a machine that has the samples, as the files "contract" and "event".
 fn with_tool(scene: fn()) {
@@ -51,12 +52,74 @@ test "an upgrade's name can't add a line to the bill" with scenarios {
   })
 }
 
+test "an ordered upgrade's name can't add a line to the bill or to a refusal" with scenarios {
+  with_tool(() => {
+    write_file("contract", sample_contract.replace("-candle ", `\nTotal\u001b`))
+    write_file("event", sample_event.replace("-candle ", `\nTotal\u001b`))
+    expect run_command("contract event").stdout
+      == sample_bill.replace("-candle cake", "\u{fffd}Total\u{fffd}cake ")
+    expect refusal(`cake"]`, `\n\u001b"]`)
+      == `the contract has no upgrade named "hundred-candle \x0a\x1b"`
+  })
+}
+
 test "the bill is printed as JSON" with scenarios {
   with_tool(() => {
     bill = json.decode_strict<banquet.Bill>(run_command("--json contract event").stdout)
     expect bill.meals.shortfall_charge == 585 and bill.spending.shortfall == 698.60
     expect bill.total == 12_424
     expect bill.offers.map(offer => offer.extra) == [58.90, 715.40, 0]
+  })
+}
+
+// Reading the JSON back as a Bill wouldn't notice that a field had been renamed or left out.
+test "the JSON bill keeps its names and its layout" with scenarios {
+  with_tool(() => {
+    expect run_command("--json contract event") == CommandResult { stdout: sample_json_bill }
+  })
+}
+
+test "a contract file can leave the hall or the rooms out of its minimum" with scenarios {
+  with_tool(() => {
+    for (field, counted) in [("counts_hall", 1_080_140), ("counts_rooms", 862_740)] {
+      write_file("contract", sample_contract.replace("13000", "13000, \"{field}\": false"))
+      bill = json.decode_strict<banquet.Bill>(run_command("--json contract event").stdout)
+      expect bill.spending.counted.units == counted
+    }
+  })
+}
+
+test "a number that's out of range is refused" with scenarios {
+  with_tool(() => {
+    expect refusal(`"fewer": 8`, `"fewer": -1`)
+      == `event: "guest_reductions[0].fewer": can't be negative`
+    expect refusal(`"attended": 92`, `"attended": -1`) == `event: "attended": can't be negative`
+    expect refusal(`"resold": 1`, `"resold": -1`)
+      == `event: "nights.*.resold, line 9": can't be negative`
+    expect refusal(`212.40`, `-0.01`) == `event: "extras": can't be negative`
+    expect refusal(`"count": 5`, `"count": -1`)
+      == `contract: "meals.deadlines[1].free.count": can't be negative`
+    expect refusal(`"percent": 15`, `"percent": 101`)
+      == `contract: "meals.deadlines[0].free.percent": must be 0 to 100`
+    expect refusal(`"percent": 15`, `"percent": -1`)
+      == `contract: "meals.deadlines[0].free.percent": must be 0 to 100`
+    expect refusal(`"flat": 350`, `"flat": -0.01`)
+      == `contract: "upgrades.*.flat, line 20": can't be negative`
+  })
+}
+
+test "nothing in a file is skipped, overwritten or assumed" with scenarios {
+  with_tool(() => {
+    expect refusal(`"minimum"`, `"minimun"`)
+      == `contract: line 16: minimun isn't allowed here. Did you mean minimum?`
+    expect refusal(`prime rib`, `champagne toast`)
+      == `contract: "upgrades.*, line 19": appears twice`
+    expect refusal(`11": {"used"`, `12": {"used"`) == `event: "nights.*, line 11": appears twice`
+    expect refusal(`"attended": 92`, `"attended": 92, "attended": 93`)
+      == `event: "attended": appears twice`
+    expect refusal(`"used": 7, `, "") == `event: "nights.*.used, line 9": is needed`
+    expect refusal(`"hall": 1500,`, "") == `contract: "hall": is needed`
+    expect refusal(`, "price": 129`, "") == `contract: "nights.*.price, line 12": is needed`
   })
 }
 

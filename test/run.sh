@@ -32,5 +32,9 @@ expect_text err "event: line 1: the name at column 2 isn't allowed here"
 expect_exit 2 "$PROGRAM" contract missing
 expect_text err 'no such file or folder'
 
+without_output() { "$@" >&-; }
+expect_exit 3 without_output "$PROGRAM" contract event
+expect_text err 'the output is incomplete'
+
 expect_exit 0 "$PROGRAM" --help
 expect_text out usage

@@ -1,0 +1,105 @@
+{
+  "hall": 1500.00,
+  "meals": {
+    "booked": 120,
+    "price": 65.00,
+    "periods": [
+      {
+        "deadline": "2027-04-12",
+        "allowance": 18,
+        "reported": 14,
+        "released": 14
+      },
+      {
+        "deadline": "2027-06-05",
+        "allowance": 5,
+        "reported": 25,
+        "released": 19
+      }
+    ],
+    "released": 19,
+    "guaranteed": 101,
+    "used": 92,
+    "resold": 0,
+    "short": 9,
+    "used_charge": 5980.00,
+    "shortfall_charge": 585.00
+  },
+  "upgrades": [
+    {
+      "name": "hundred-candle cake",
+      "cost": 350.00
+    }
+  ],
+  "extras": 212.40,
+  "nights": [
+    {
+      "date": "2027-06-11",
+      "rooms": {
+        "booked": 10,
+        "price": 129.00,
+        "periods": [
+          {
+            "deadline": "2027-05-12",
+            "allowance": 2,
+            "reported": 0,
+            "released": 0
+          }
+        ],
+        "released": 0,
+        "guaranteed": 10,
+        "used": 7,
+        "resold": 1,
+        "short": 2,
+        "used_charge": 903.00,
+        "shortfall_charge": 258.00
+      }
+    },
+    {
+      "date": "2027-06-12",
+      "rooms": {
+        "booked": 20,
+        "price": 149.00,
+        "periods": [
+          {
+            "deadline": "2027-05-12",
+            "allowance": 4,
+            "reported": 6,
+            "released": 4
+          }
+        ],
+        "released": 4,
+        "guaranteed": 16,
+        "used": 13,
+        "resold": 3,
+        "short": 0,
+        "used_charge": 1937.00,
+        "shortfall_charge": 0.00
+      }
+    }
+  ],
+  "spending": {
+    "minimum": 13000.00,
+    "counted": 12301.40,
+    "resale_credit": 576.00,
+    "shortfall": 698.60
+  },
+  "total": 12424.00,
+  "offers": [
+    {
+      "name": "champagne toast",
+      "cost": 757.50,
+      "extra": 58.90
+    },
+    {
+      "name": "prime rib",
+      "cost": 1414.00,
+      "extra": 715.40
+    },
+    {
+      "name": "late coffee bar",
+      "cost": 280.00,
+      "extra": 0.00
+    }
+  ]
+}
