@@ -64,6 +64,20 @@ test "a single meal, room or cent is never left off the bill" {
     """
 }
 
+test "an upgrade's name is printed whole, and as the contract spells it" {
+  ordered = "Crème Brûlée for Great-Grandma's 100th, with \"Sparklers\" (10 × 10)"
+  offered = "Crème Brûlée for Great-Grandma's 100th, with Berries & 寿 in Chocolate"
+  contract = Contract {
+    hall: 0,
+    meals: Guarantee { booked: 0, price: 0, deadlines: [] },
+    upgrades: Map.of_pairs([(ordered, Upgrade.flat(2)), (offered, Upgrade.flat(3))]),
+  }
+
+  printed = render(banquet.price(contract, Event { attended: 0, upgrades: Set.of([ordered]) }))
+  spaced = printed.lines().map(line => line.words().list().join(" "))
+  expect spaced.has("Upgrade: {ordered} 2.00") and spaced.has("{offered} 3.00 3.00")
+}
+
 test shown {
   0                             => "0.00"
   999.99                        => "999.99"

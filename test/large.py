@@ -42,3 +42,11 @@ assert len(bill["offers"]) == 50_000
 
 lines = subprocess.check_output(command, text=True).splitlines()
 assert ["Total", f"{total:,}.00"] in [line.split() for line in lines]
+
+# However long the bill is, it has every line, and they add up to its total.
+charges = [line.split() for line in lines[1 : lines.index("")]][:-1]
+assert sum(decimal.Decimal(words[-1].replace(",", "")) for words in charges) == total
+assert [" ".join(words[1:-1]) for words in charges if words[0] == "Upgrade:"] == event["upgrades"]
+
+offers = [line.split() for line in lines[lines.index("Upgrades, each by itself") + 2 :]]
+assert offers == [["dish", str(n), "1.00", "1.00"] for n in range(50_000, 100_000)]
