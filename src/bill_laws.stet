@@ -3,7 +3,7 @@
 import ./banquet { price }
 import ./booking { Contract, Event }
 import ./owed
-import ./reductions { Count, Deadline, Reduction, released_by, reported_by }
+import ./reductions { Count, Deadline, Reduction, reported_by }
 import ./upgrades { Offer }
 
 // If an uneaten meal were charged again as a spending shortfall, a no-show would raise the bill.
@@ -15,13 +15,9 @@ pub proof fn an_empty_chair_never_costs_more(contract: Contract, event: Event, a
     emptier.total <= fuller.total
   }
 
-  // No more meals are billed, so the food costs no more, and the rooms are as they were.
+  // No more meals are billed, so the food costs no more.
   spec smaller = Event { ..event, attended }
-  prove owed.billed_meals(contract, smaller) <= owed.billed_meals(contract, event)
   prove owed.food(contract, smaller) <= owed.food(contract, event)
-  prove owed.rooms(contract, smaller) == owed.rooms(contract, event)
-  prove owed.resale(contract, smaller) == owed.resale(contract, event)
-  prove owed.total(contract, smaller) <= owed.total(contract, event)
 }
 
 // The same goes for a room that's left empty, and a resale can only help.
@@ -39,7 +35,7 @@ pub proof fn an_empty_room_never_costs_more(contract: Contract, fuller: Event, e
     after.total <= before.total
   }
 
-  // An emptier night is charged no more, so the food and the rooms together cost no more.
+  // An emptier night is charged no more, so the rooms cost no more in all.
   prove every night in contract.nights.entry_list() {
     owed.night_charge(contract, emptier, night.key, night.value)
       <= owed.night_charge(contract, fuller, night.key, night.value)
@@ -47,7 +43,6 @@ pub proof fn an_empty_room_never_costs_more(contract: Contract, fuller: Event, e
 
   prove owed.rooms(contract, emptier) <= owed.rooms(contract, fuller)
   prove owed.resale(contract, emptier) >= owed.resale(contract, fuller)
-  prove owed.food(contract, emptier) == owed.food(contract, fuller)
 }
 
 // Every shortfall is just what it would be if the family had slept in the resold rooms itself.
@@ -105,42 +100,17 @@ pub proof fn telling_the_venue_never_costs_more(contract: Contract, prompt: Even
     bill.total <= other.total
   }
 
-  releases_as_much(
-    contract.meals.booked, contract.meals.deadlines, prompt.guest_reductions, slow.guest_reductions,
-  )
+  // At least as many meals and rooms are released, so no more of either are billed.
   prove owed.billed_meals(contract, prompt) <= owed.billed_meals(contract, slow)
   prove owed.food(contract, prompt) <= owed.food(contract, slow)
-  prove every night in contract.nights.entry_list() {
-    owed.night_charge(contract, prompt, night.key, night.value)
-      <= owed.night_charge(contract, slow, night.key, night.value)
-  } by {
-    if prompt.nights.get(night.key) is some(early) and slow.nights.get(night.key) is some(late) {
-      releases_as_much(
-        night.value.booked, contract.room_deadlines, early.reductions, late.reductions,
-      )
-    }
-  }
-
   prove owed.rooms(contract, prompt) <= owed.rooms(contract, slow)
   prove owed.resale(contract, prompt) == owed.resale(contract, slow)
-  prove owed.total(contract, prompt) <= owed.total(contract, slow)
 }
 
 spec fn reports_as_much(more: [Reduction], less: [Reduction], deadlines: [Deadline]) -> Bool {
   every deadline in deadlines {
     reported_by(more, deadline.date) >= reported_by(less, deadline.date)
   }
-}
-
-proof fn releases_as_much(
-  booked: Count,
-  deadlines: [Deadline],
-  more: [Reduction],
-  less: [Reduction],
-) {
-  require reports_as_much(more, less, deadlines)
-
-  claim released_by(booked, deadlines, more) >= released_by(booked, deadlines, less)
 }
 
 // Ordering an upgrade raises the bill by the `extra` that it was offered at, so a free one is free.
