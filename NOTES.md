@@ -9,6 +9,7 @@ SPEC.md doesn't settle these, and each changes what a family pays. The answer gi
 4. **What is a percentage allowance a percentage of?** The number first booked, rounded down. For bedrooms it's worked out for each night by itself.
 5. **Which rooms did the hotel resell, the released ones or the guaranteed ones?** The guaranteed ones first, so that no resold night can be charged.
 6. **Is a per-meal upgrade charged for uneaten meals?** Yes, for every meal that's billed, since the kitchen prepares them all.
+7. **May a night's used and resold rooms together be more than were booked?** Yes, since the family may take rooms beyond its block. Where rooms count toward the minimum, both then count in full, so a resale that's entered by mistake lowers the spending shortfall.
 
 ## Rules that always hold
 1. We're never charged twice for the same loss. Meals that we paid for but didn't eat count toward the spending minimum, and so do empty bedrooms if bedrooms count at all.
@@ -16,7 +17,7 @@ SPEC.md doesn't settle these, and each changes what a family pays. The answer gi
 3. Several small reductions never get more free allowance than one combined reduction in the same deadline period.
 4. We get every free reduction that the contract allows and no more, and telling the venue earlier never gets us less.
 5. An upgrade that's shown as free adds nothing to the bill, and any other adds just what's shown.
-6. The bill adds up to the cent, and the venue gets its guarantees and its minimum.
+6. The bill adds up to the cent, as it's printed too, with each charge under its own name, and the venue gets its guarantees and its minimum.
 
 ## Other rules
 - A reduction that's dated on a deadline meets that deadline. One after the last deadline is never free.
@@ -27,3 +28,5 @@ SPEC.md doesn't settle these, and each changes what a family pays. The answer gi
 - An event is refused if it drops or resells more than was booked, leaves out one of the contract's nights, or names a night or an upgrade that the contract doesn't have.
 - A file with an unknown field, or with a night or an upgrade named twice, is refused.
 - Upgrades add to one another, and none replaces another.
+- Upgrades are billed in the event's order, and offered in the contract's.
+- The printed bill has no line for a shortfall, or for other food and drink, when there's none.

@@ -72,12 +72,32 @@ For every contract and event that the library prices:
 - **No loss is charged twice.** Uneaten meals count toward the minimum, and a guest who doesn't come or a room that's left empty never raises the total.
 - **A resold room night is never a shortfall.** The shortfalls on rooms and on spending are just what they'd be if the family had slept in it.
 - **Splitting a reduction gains nothing.** Several in one deadline period release exactly as much as one combined reduction.
-- **Free reductions follow the contract.** They never exceed what was reported or allowed, and telling the venue earlier never releases less.
-- **An offer is kept.** Every upgrade that wasn't ordered is offered, and ordering one raises the total by just the amount shown.
-- **The bill adds up.** The total is the sum of its lines, and equals the formula in src/owed.stet. The total and the resold rooms together reach the minimum.
+- **The family gets every free reduction, and no more.** No deadline releases more than its allowance, or any that weren't reported by then, and no other use of the allowances would release more.
+- **Telling the venue never costs more.** Reporting earlier never releases less, and having reported at least as many by each deadline never raises the total.
+- **Upgrades keep their names.** Each that was ordered is billed once, under its own name and at its own cost.
+- **An offer is kept.** Every upgrade that wasn't ordered is offered once, at its own cost, and ordering one raises the total by just the amount offered.
+- **The bill adds up.** The total is the sum of its charges, and equals the formula in src/owed.stet. Its other figures, including its account of each deadline, are those that the contract and the event call for.
+- **The venue gets its due.** It's paid for every guaranteed meal, and every guaranteed room that it didn't resell. The total and the resold rooms together reach the minimum.
 
-The library's `price` never panics. It refuses an event only if that doesn't fit the contract, or if an amount is over about 92 quadrillion.
+The library's `price` never panics. It refuses an event only if that doesn't fit the contract, or if an amount is over about 92 quadrillion, and the reason that it picks is a true one.
 
-## What's only tested
+Of the printed bill:
 
-Reading the files, printing the bill, the wording of a refusal, and the bill's account of each deadline are tested by examples. Totals and offers are also compared with a slow model, on generated parties. That amounts aren't negative and deadlines are in order is checked when the values are read or built.
+- **The lines that are to be printed add up to the total,** and each ordered upgrade has a line with its name and its cost.
+- **An upgrade is said to add "nothing" just when it adds not a cent.**
+- A run without `--json` that succeeds has printed the whole text that `statement.render` made for the bill, and nothing else.
+
+## Where the proofs stop
+
+They begin with a contract and an event that have already been read, and end before the lines are laid out as text. So these are only tested:
+
+| What | How |
+|-|-|
+| The rest of the printed bill: writing amounts as text, the labels, the tables and their Total row, and the sections on deadlines, spending and offers | On generated parties, every line is compared with a slow model's, and the printed amounts are added up. Examples fix the spacing, single cents and long names. A script adds up a bill of over 50,000 lines |
+| Reading the files, with their defaults and what's refused in them | Examples |
+| The bill as JSON | Compared with [examples/bill.json](examples/bill.json) |
+| The wording of a refusal, and the exit codes | Examples, and a script for exit code 3 |
+
+The formulas in the claims are this project's reading of the contract, which [NOTES.md](NOTES.md) gives. The slow model works out totals and offers in another way, but from the same reading.
+
+That counts and amounts aren't negative, that a percentage is at most 100 and that deadlines are in order is checked at run time, when the values are read or built.
