@@ -1,0 +1,37 @@
+#!/bin/sh
+# Adds the library to a new project, as its users would, and prices a banquet from there.
+set -eu
+
+library=$(cd "$(dirname "$0")/.." && pwd)
+scratch=$(mktemp -d)
+trap 'rm -rf "$scratch"' EXIT
+
+stet new "$scratch/planner" tool empty
+cd "$scratch/planner"
+stet add "$library" family/banquet
+
+cat > src/caller.stet <<'END'
+import time { Date }
+import family/banquet { Block, Contract, Event, Guarantee, Minimum, Upgrade, Usage }
+import family/banquet/statement
+
+test "another project can price a banquet, print its bill and tell why it was refused" {
+  night = Date.of(2027, 6, 12) else panic("that's a date")
+  contract = Contract {
+    hall: 100,
+    meals: Guarantee { booked: 10, price: 20, deadlines: [] },
+    nights: Map.of_pairs([(night, Block { booked: 3, price: 50 })]),
+    minimum: Minimum { amount: 500 },
+    upgrades: Map.of_pairs([("cake", Upgrade.flat(50))]),
+  }
+
+  event = Event { attended: 7, nights: Map.of_pairs([(night, Usage { used: 1, resold: 1 })]) }
+  bill = banquet.price(contract, event)
+  expect bill.total == 450 and bill.nights[0].rooms.short == 1
+  expect bill.offers[0].is_free()
+  expect statement.render(bill).contains("450.00")
+  expect banquet.price(contract, Event { attended: 7 }) fails :night_not_reported(_)
+}
+END
+
+stet test src/caller.stet
