@@ -1,10 +1,10 @@
 // These tests run the real main on a simulated machine.
 import server/scenarios { CommandResult, run_command, start_command, write_file }
 
-const sample_contract: Str = embed "../examples/contract.json"
-const sample_event: Str = embed "../examples/event.json"
-const sample_bill: Str = embed "../examples/bill.txt"
-const sample_json_bill: Str = embed "../examples/bill.json"
+const sample_contract: Str = embed "../../examples/contract.json"
+const sample_event: Str = embed "../../examples/event.json"
+const sample_bill: Str = embed "../../examples/bill.txt"
+const sample_json_bill: Str = embed "../../examples/bill.json"
 
 // Runs a test's commands on a machine that has the samples, as the files "contract" and "event".
 fn with_tool(scene: fn()) {

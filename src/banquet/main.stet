@@ -3,13 +3,12 @@
 // Reads a contract and an event from JSON files, and prints the bill.
 must only panic explicitly
 
+import banquet { Contract, Event }
+import banquet/statement
 import cli
 import io
 import json { Json }
 import system
-import ./banquet
-import ./booking { Contract, Event }
-import ./statement
 
 // Prices a banquet against its contract's guarantees and spending minimum.
 data Options {
