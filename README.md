@@ -4,9 +4,9 @@ A library that prices a falling guest count against a venue's meal guarantee, sp
 
 ## The command
 
-    stet build
-    tmp/main examples/contract.json examples/event.json
-    tmp/main --json examples/contract.json examples/event.json
+    stet build src/banquet/main.stet -o tmp/banquet
+    tmp/banquet examples/contract.json examples/event.json
+    tmp/banquet --json examples/contract.json examples/event.json
 
 The first run prints [examples/bill.txt](examples/bill.txt), which ends:
 
@@ -41,14 +41,11 @@ Deadlines go in date order. Each has a `date` and its own `free` allowance, whic
 
 ## The library
 
-Everything in src/ but main.stet is the library, which does no input or output. From a module beside it, call `banquet.price(contract, event)`, which returns a `Bill` or fails with a `Refusal`.
+The library does no input or output. Add it to your project with `stet add DIR family/banquet`, where DIR is this folder. Then call `banquet.price(contract, event)`, which returns a `Bill` or fails with a `Refusal`. To lay a bill out as text, import `family/banquet/statement` and call `statement.render(bill)`.
 
 ```stet
 import time { Date }
-import ./banquet
-import ./booking { Contract, Event, Minimum }
-import ./guarantees { Guarantee }
-import ./reductions { Deadline, Reduction }
+import family/banquet { Contract, Deadline, Event, Guarantee, Minimum, Reduction }
 
 test "thirty guests drop out, and twenty go free" {
   date = Date.of(2027, 5, 1) else panic("that's a date")
@@ -76,7 +73,7 @@ For every contract and event that the library prices:
 - **Telling the venue never costs more.** Reporting earlier never releases less, and having reported at least as many by each deadline never raises the total.
 - **Upgrades keep their names.** Each that was ordered is billed once, under its own name and at its own cost.
 - **An offer is kept.** Every upgrade that wasn't ordered is offered once, at its own cost, and ordering one raises the total by just the amount offered.
-- **The bill adds up.** The total is the sum of its charges, and equals the formula in src/owed.stet. Its other figures, including its account of each deadline, are those that the contract and the event call for.
+- **The bill adds up.** The total is the sum of its charges, and equals the formula in owed.stet. Its other figures, including its account of each deadline, are those that the contract and the event call for.
 - **The venue gets its due.** It's paid for every guaranteed meal, and every guaranteed room that it didn't resell. The total and the resold rooms together reach the minimum.
 
 The library's `price` never panics. It refuses an event only if that doesn't fit the contract, or if an amount is over about 92 quadrillion, and the reason that it picks is a true one.

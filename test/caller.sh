@@ -34,4 +34,8 @@ test "another project can price a banquet, print its bill and tell why it was re
 }
 END
 
+# The README's example has to work there too.
+sed -n '/^```stet$/,/^```$/p' "$library/README.md" | grep -v '^```' > src/readme.stet
+
 stet test src/caller.stet
+stet test src/readme.stet

@@ -5,6 +5,7 @@ import decimal
 import json
 import os
 import subprocess
+import tempfile
 
 
 def day(number):
@@ -28,6 +29,8 @@ event = {
     },
     "upgrades": [f"dish {n}" for n in range(50_000)],
 }
+scratch = tempfile.TemporaryDirectory()
+os.chdir(scratch.name)
 for name, value in [("contract", contract), ("event", event)]:
     with open(name, "w") as file:
         json.dump(value, file)

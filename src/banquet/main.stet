@@ -4,11 +4,11 @@
 must only panic explicitly
 
 import banquet { Contract, Event }
-import banquet/statement
 import cli
 import io
 import json { Json }
 import system
+import banquet/statement
 
 // Prices a banquet against its contract's guarantees and spending minimum.
 data Options {

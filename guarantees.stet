@@ -98,4 +98,4 @@ pub spec fn settles(settlement: Settlement, guarantee: Guarantee, usage: Usage) 
     and settlement.shortfall_charge.units == guarantee.price.units * settlement.short
 }
 
-pub fn Settlement.charge(self) -> Money { money.add(@used_charge, @shortfall_charge) }
+internal fn Settlement.charge(self) -> Money { money.add(@used_charge, @shortfall_charge) }

@@ -29,8 +29,10 @@ pub data Event is Json {
   extras: Money = 0,            // other food and drink, such as the bar
 }
 
-pub fn Contract.room_guarantee(self, block: Block) -> Guarantee {
+internal fn Contract.room_guarantee(self, block: Block) -> Guarantee {
   Guarantee { booked: block.booked, price: block.price, deadlines: @room_deadlines }
 }
 
-pub fn Event.meal_usage(self) -> Usage { Usage { reductions: @guest_reductions, used: @attended } }
+internal fn Event.meal_usage(self) -> Usage {
+  Usage { reductions: @guest_reductions, used: @attended }
+}

@@ -1,12 +1,37 @@
 // The library's entry point: `price` turns a contract and an event into a bill.
+
+pub module
+
 import json { Json }
 import time { Date }
-import ./booking { Contract, Event, Minimum }
-import ./guarantees { ResoldTooMany, Settlement, settle, settles }
-import ./money { Money, TooLarge }
+import ./booking
+import ./guarantees { ResoldTooMany, settle, settles }
+import ./money { TooLarge }
 import ./owed
 import ./reductions { ReducedBelowZero }
-import ./upgrades { Charge, NotOnMenu, Offer, bills_order, upgrade_cost }
+import ./upgrades { NotOnMenu, bills_order, upgrade_cost }
+
+// What a caller needs to write a contract and an event, and to read a bill.
+pub type Block = booking.Block
+pub type Contract = booking.Contract
+pub type Event = booking.Event
+pub type Minimum = booking.Minimum
+pub type Guarantee = guarantees.Guarantee
+pub type Settlement = guarantees.Settlement
+pub type Usage = guarantees.Usage
+pub type Amount = money.Amount
+pub type Money = money.Money
+pub type Allowance = reductions.Allowance
+pub type Count = reductions.Count
+pub type Deadline = reductions.Deadline
+pub type Deadlines = reductions.Deadlines
+pub type Percent = reductions.Percent
+pub type Period = reductions.Period
+pub type Reduction = reductions.Reduction
+pub type Charge = upgrades.Charge
+pub type Menu = upgrades.Menu
+pub type Offer = upgrades.Offer
+pub type Upgrade = upgrades.Upgrade
 
 pub data Bill is Json {
   hall: Money,
@@ -129,7 +154,7 @@ spec fn is_true_reason(refusal: Refusal, contract: Contract, event: Event) -> Bo
   }
 }
 
-pub spec fn sum_of_lines(bill: Bill) -> Int {
+internal spec fn sum_of_lines(bill: Bill) -> Int {
   food = charged(bill.meals) + bill.upgrades.sum(charge => charge.cost.units) + bill.extras.units
   rooms = bill.nights.sum(night => charged(night.rooms))
   bill.hall.units + food + rooms + bill.spending.shortfall.units
@@ -144,7 +169,7 @@ spec fn settles_nights(nights: [Night], contract: Contract, event: Event) -> Boo
   }
 }
 
-pub spec fn charged(settlement: Settlement) -> Int {
+internal spec fn charged(settlement: Settlement) -> Int {
   settlement.used_charge.units + settlement.shortfall_charge.units
 }
 

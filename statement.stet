@@ -1,4 +1,7 @@
 // Lays a bill out for the family to read.
+
+pub module
+
 import unicode
 import ./banquet { Bill, Night, Spending, charged, sum_of_lines }
 import ./booking { Contract, Event }
