@@ -74,14 +74,14 @@ For every contract and event that the library prices:
 - **Upgrades keep their names.** Each that was ordered is billed once, under its own name and at its own cost.
 - **An offer is kept.** Every upgrade that wasn't ordered is offered once, at its own cost, and ordering one raises the total by just the amount offered.
 - **The bill adds up.** The total is the sum of its charges, and equals the formula in owed.stet. Its other figures, including its account of each deadline, are those that the contract and the event call for.
-- **The venue gets its due.** It's paid for every guaranteed meal, and every guaranteed room that it didn't resell. The total and the resold rooms together reach the minimum.
+- **The venue gets its due.** It's paid for every guaranteed meal, and every guaranteed room that it didn't resell. The total and the resold rooms together reach the minimum, so the total alone may be under it. The number resold is taken on trust, even on a night when the family used its whole block.
 
 The library's `price` never panics. It refuses an event only if that doesn't fit the contract, or if an amount is over about 92 quadrillion, and the reason that it picks is a true one.
 
 Of the printed bill:
 
 - **The lines that are to be printed add up to the total,** and each ordered upgrade has a line with its name and its cost.
-- **An upgrade is said to add "nothing" just when it adds not a cent.**
+- **The word that's picked for an offer is "nothing" just when it adds not a cent.** That it's printed beside the right upgrade is only tested.
 - A run without `--json` that succeeds has printed the whole text that `statement.render` made for the bill, and nothing else.
 
 ## Where the proofs stop
@@ -91,7 +91,7 @@ They begin with a contract and an event that have already been read, and end bef
 | What | How |
 |-|-|
 | The rest of the printed bill: writing amounts as text, the labels, the tables and their Total row, and the sections on deadlines, spending and offers | On generated parties, every line is compared with a slow model's, and the printed amounts are added up. Examples fix the spacing, single cents and long names. A script adds up a bill of over 50,000 lines |
-| Reading the files, with their defaults and what's refused in them | Examples |
+| Reading the files, with their defaults and what's refused in them, and passing them to `price` unchanged | Examples |
 | The bill as JSON | Compared with [examples/bill.json](examples/bill.json) |
 | The wording of a refusal, and the exit codes | Examples, and a script for exit code 3 |
 
