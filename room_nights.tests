@@ -1,0 +1,90 @@
+// How a night's resold rooms and dated reductions reach the bill.
+import time { Date }
+import ./banquet { Bill, price }
+import ./booking { Block, Contract, Event, Minimum }
+import ./guarantees { Guarantee, Usage }
+import ./reductions { Deadline, Reduction }
+import ./statement
+import ./upgrades { Offer, Upgrade }
+
+fn may(day: Int) -> Date { Date.of(2027, 5, day) else panic("May has no such day") }
+fn june(day: Int) -> Date { Date.of(2027, 6, day) else panic("June has no such day") }
+
+// With every room used it comes to 1,000 + 5,000 + 1,000, which is 1,000 under the minimum.
+fn one_night() -> Contract {
+  Contract {
+    hall: 1000,
+    meals: Guarantee { booked: 100, price: 50, deadlines: [] },
+    nights: Map.of_pairs([(june(11), Block { booked: 10, price: 100 })]),
+    minimum: Minimum { amount: 8000 },
+  }
+}
+
+fn with_second_night(take contract: Contract) -> Contract {
+  contract.nights[june(12)] = Block { booked: 10, price: 150 }
+  contract
+}
+
+fn four_free_by(date: Date) -> Deadline { Deadline { date, free: :count(4) } }
+fn four_fewer_on(date: Date) -> Reduction { Reduction { date, fewer: 4 } }
+
+// Every guest comes, and the nights begin on June 11.
+fn stay(nights: [Usage]) -> Event {
+  var event = Event { attended: 100 }
+  for i, usage in nights { event.nights[june(11 + i)] = usage }
+  event
+}
+
+fn prints(bill: Bill, line: Str) -> Bool { statement.render(bill).contains("\n  {line}\n") }
+
+test "a room that the family slept in isn't credited as resold" {
+  bill = price(one_night(), stay([Usage { used: 10, resold: 10 }]))
+  expect bill.total == 8000
+  expect bill.spending.resale_credit == 0 and bill.spending.shortfall == 1000
+  expect bill.nights[0].rooms.resold == 10
+  expect prints(bill, "10 guaranteed, 10 used, 10 resold (0 counted), 0 short")
+}
+
+test "resold rooms count up to the number that the family didn't use" {
+  for (resold, line) in [
+    (5, "10 guaranteed, 7 used, 5 resold (3 counted), 0 short"),
+    (3, "10 guaranteed, 7 used, 3 resold, 0 short"),
+  ] {
+    bill = price(one_night(), stay([Usage { used: 7, resold }]))
+    expect bill.spending.resale_credit == 300 and bill.spending.shortfall == 1000
+    expect bill.total == 7700 and prints(bill, line)
+  }
+}
+
+test "a family that takes more than its block gets no credit, and isn't refused" {
+  bill = price(one_night(), stay([Usage { used: 12, resold: 2 }]))
+  expect bill.spending.resale_credit == 0 and bill.spending.shortfall == 800
+  expect bill.total == 8000
+  expect prints(bill, "10 guaranteed, 12 used, 2 resold (0 counted), 0 short")
+}
+
+test "released rooms are among those that count as resold" {
+  contract = Contract { ..one_night(), room_deadlines: [four_free_by(may(12))] }
+  bill = price(contract, stay([Usage { reductions: [four_fewer_on(may(1))], used: 5, resold: 5 }]))
+  expect bill.spending.resale_credit == 500 and bill.spending.shortfall == 1000
+  expect bill.total == 7500 and prints(bill, "6 guaranteed, 5 used, 5 resold, 0 short")
+}
+
+test "resold rooms are counted night by night, and offers follow the shortfall" {
+  contract = Contract {
+    ..with_second_night(one_night()),
+    minimum: Minimum { amount: 10_000 },
+    upgrades: Map.of_pairs([("band", Upgrade.flat(1400))]),
+  }
+
+  bill = price(contract, stay([Usage { used: 10, resold: 4 }, Usage { used: 4, resold: 2 }]))
+  expect bill.nights[1].rooms.shortfall_charge == 600
+  expect bill.spending.resale_credit == 300 and bill.spending.shortfall == 1500
+  expect bill.total == 9700 and bill.offers == [Offer { name: "band", cost: 1400, extra: 0 }]
+}
+
+test "the bill says how many counted even if rooms don't count toward a minimum" {
+  minimum = each(Minimum { amount: 8000, counts_rooms: false }, Minimum { amount: 0 })
+  bill = price(Contract { ..one_night(), minimum }, stay([Usage { used: 7, resold: 5 }]))
+  expect prints(bill, "10 guaranteed, 7 used, 5 resold (3 counted), 0 short")
+}
