@@ -1,7 +1,8 @@
-// Rules that compare the bills for two events under one contract. They're worded as the harm that
-// must never come to a family, and not as the way that a bill is worked out.
+// Rules about whole bills, most of which compare two events under one contract. They're worded as
+// the harm that must never come to a family or a venue, and not as the way a bill is worked out.
+import time { Date }
 import ./banquet { price }
-import ./booking { Contract, Event }
+import ./booking { Block, Contract, Event }
 import ./owed
 import ./reductions { Count, Deadline, Reduction, reported_by }
 import ./upgrades { Offer }
@@ -76,6 +77,25 @@ pub proof fn a_resold_room_is_never_a_shortfall(
   prove owed.resale(contract, slept_in) == 0
   prove owed.rooms(contract, resold) + owed.resale(contract, resold)
     == owed.rooms(contract, slept_in)
+}
+
+// The venue gets its minimum from the family, but for a credit. That's never more than the worth of
+// the block's rooms that the family didn't sleep in and someone else did.
+pub proof fn the_venue_gets_its_minimum(contract: Contract, event: Event) {
+  claim if price(contract, event) returns bill {
+    credit = bill.spending.resale_credit.units
+    bill.total.units + credit >= contract.minimum.amount.units
+      and credit
+        <= contract.nights.entry_list().sum(night => paid_by_others(event, night.key, night.value))
+  }
+}
+
+// Goes through the block a room at a time. The family has the first rooms, and the hotel's other
+// customers have the next, so that no room is in both parties' hands.
+spec fn paid_by_others(event: Event, date: Date, block: Block) -> Int {
+  usage = event.nights.get(date) else return 0
+  taken = range_list(0, block.booked).count(room => usage.used <= room < usage.used + usage.resold)
+  block.price.units * taken
 }
 
 // Telling the venue earlier, or telling it of more, never raises the bill. Splitting a reduction

@@ -44,6 +44,20 @@ data Party {
 fn Line.booked(self) -> Int { @kept + @drop_days.size }
 fn Stay.rooms_resold(self) -> Int { @resold % (@line.booked() + 1) }
 
+// The family fills the block's first rooms, and the hotel can have resold only those that are left.
+fn model_resold(line: Line, entered: Int) -> Int {
+  var counted = 0
+  for room in 1..=line.booked() {
+    if room > line.used and counted < entered { counted += 1 }
+  }
+
+  counted
+}
+
+fn model_resale(stay: Stay) -> Int {
+  model_resold(stay.line, stay.rooms_resold()) * stay.line.cents
+}
+
 fn model_allowance(line: Line, free: Free) -> Int {
   match free {
     :number(count) => count
@@ -99,7 +113,7 @@ fn model_spending(party: Party, minimum: Int) -> (Int, Int) {
   for stay in party.stays {
     rooms = model_billed(stay.line, party.room_calendar, stay.rooms_resold()) * stay.line.cents
     paid += rooms
-    needed += if party.counts_rooms { -stay.rooms_resold() * stay.line.cents } else { rooms }
+    needed += if party.counts_rooms { -model_resale(stay) } else { rooms }
   }
 
   (paid, needed - paid)
@@ -188,7 +202,9 @@ fn model_account(title: Str, line: Line, calendar: Calendar, resold: Int) -> Lis
     )
   }
 
-  resale: Text = if resold == 0 { "" } else { "{resold} resold, " }
+  counted = model_resold(line, resold)
+  remark: Text = if counted == resold { "" } else { " ({counted} counted)" }
+  resale: Text = if resold == 0 { "" } else { "{resold} resold{remark}, " }
   short = model_billed(line, calendar, resold) - line.used
   lines.push(
     "{model_guaranteed(line, calendar)} guaranteed, {line.used} used, {resale}{short} short"
@@ -198,7 +214,7 @@ fn model_account(title: Str, line: Line, calendar: Calendar, resold: Int) -> Lis
 
 fn model_minimum(party: Party) -> List<Text> {
   if party.minimum() == 0 { return [] }
-  resale = party.stays.sum(stay => stay.rooms_resold() * stay.line.cents)
+  resale = party.stays.sum(stay => model_resale(stay))
   credit = if party.counts_rooms { resale } else { 0 }
   var lines: List<Text> = ["", "Spending", "Minimum {dollars(party.minimum())}"]
   lines.push("Charges that count {dollars(model_counted(party) - credit)}")
