@@ -9,23 +9,25 @@ SPEC.md doesn't settle these, and each changes what a family pays. The answer gi
 4. **What is a percentage allowance a percentage of?** The number first booked, rounded down. For bedrooms it's worked out for each night by itself.
 5. **Which rooms did the hotel resell, the released ones or the guaranteed ones?** The guaranteed ones first, so that no resold night can be charged.
 6. **Is a per-meal upgrade charged for uneaten meals?** Yes, for every meal that's billed, since the kitchen prepares them all.
-7. **May a night's used and resold rooms together be more than were booked?** Yes, since the family may take rooms beyond its block. Where rooms count toward the minimum, both then count in full, so a resale that's entered by mistake lowers the spending shortfall. With 10 rooms booked at 100, all 10 used and 10 resold, it falls by up to 1,000, though no room was empty. The alternatives are to credit only the rooms that the family left unused, or to refuse such a night.
 8. **Can a room be released after its night has passed?** Yes, if one of `room_deadlines` is that late, since they serve every night alike. With a deadline on June 12, a reduction on that day frees rooms that stood empty on June 11. The alternative is that a reduction counts only up to its night.
 9. **Can a family raise its guest list again?** Not by a dated change. If it drops 20 of 100 for free, asks for them back, and 80 come, it's billed for 80 unless the reduction is taken out of the event. The alternative is a dated increase that restores the guarantee.
 
 ## Rules that always hold
 1. We're never charged twice for the same loss. Meals that we paid for but didn't eat count toward the spending minimum, and so do empty bedrooms if bedrooms count at all.
-2. A room night that the hotel resold is never charged to us as a shortfall, on rooms or on spending.
+2. A room that we didn't use and that the hotel resold is never charged to us as a shortfall, on rooms or on spending.
 3. Several small reductions never get more free allowance than one combined reduction in the same deadline period.
 4. We get every free reduction that the contract allows and no more, and telling the venue earlier never gets us less.
 5. An upgrade that's shown as free adds nothing to the bill, and any other adds just what's shown.
-6. The bill adds up to the cent, as it's printed too, with each charge under its own name, and the venue gets its guarantees and its minimum, from us or from the rooms that it resold.
+6. The bill adds up to the cent, as it's printed too, with each charge under its own name, and the venue gets its guarantees and its minimum, from us or from rooms of our block that we didn't use and that it resold.
 
 ## Other rules
 - A reduction that's dated on a deadline meets that deadline. One after the last deadline is never free, and the bill doesn't show it.
 - Two reductions with the same date and number both count.
 - More guests or rooms than were guaranteed, or even booked, are charged at the contract's price.
 - Each night stands alone: a room that's used or resold on one night doesn't make up for an empty one on another.
+- On each night, the resold rooms that count are the smaller of the number entered and the rooms of the block that the family didn't use, released ones included. Only those earn a credit toward the minimum.
+- A night whose used and resold rooms together are more than were booked isn't refused, since the family may take extra rooms after the hotel has resold some of its block.
+- The bill's `resold` is the number entered. When fewer count, the night's printed line says so, as in `5 resold (3 counted)`, whether or not rooms count toward the minimum.
 - A night has one rate, and an empty room is charged at all of it.
 - There's one currency, with two decimal places. Tax, service charges and deposits aren't worked out.
 - An event is refused if it drops or resells more than was booked, leaves out one of the contract's nights, or names a night or an upgrade that the contract doesn't have.

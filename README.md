@@ -67,14 +67,14 @@ test "thirty guests drop out, and twenty go free" {
 For every contract and event that the library prices:
 
 - **No loss is charged twice.** Uneaten meals count toward the minimum, and a guest who doesn't come or a room that's left empty never raises the total.
-- **A resold room night is never a shortfall.** The shortfalls on rooms and on spending are just what they'd be if the family had slept in it.
+- **A room that the family didn't use and the hotel resold is never a shortfall.** The shortfalls on rooms and on spending are just what they'd be if the family had slept in it.
 - **Splitting a reduction gains nothing.** Several in one deadline period release exactly as much as one combined reduction.
 - **The family gets every free reduction, and no more.** No deadline releases more than its allowance, or any that weren't reported by then, and no other use of the allowances would release more.
 - **Telling the venue never costs more.** Reporting earlier never releases less, and having reported at least as many by each deadline never raises the total.
 - **Upgrades keep their names.** Each that was ordered is billed once, under its own name and at its own cost.
 - **An offer is kept.** Every upgrade that wasn't ordered is offered once, at its own cost, and ordering one raises the total by just the amount offered.
 - **The bill adds up.** The total is the sum of its charges, and equals the formula in owed.stet. Its other figures, including its account of each deadline, are those that the contract and the event call for.
-- **The venue gets its due.** It's paid for every guaranteed meal, and every guaranteed room that it didn't resell. The total and the resold rooms together reach the minimum, so the total alone may be under it. The number resold is taken on trust, even on a night when the family used its whole block.
+- **The venue gets its due.** It's paid for every guaranteed meal, and every guaranteed room that it didn't resell. The total and the credit for resold rooms together reach the minimum, so the total alone may be under it. The credit is only for rooms of the block that were resold and that the family didn't use, so a room that it slept in never earns any.
 
 The library's `price` never panics. It refuses an event only if that doesn't fit the contract, or if an amount is over about 92 quadrillion, and the reason that it picks is a true one.
 
@@ -90,7 +90,7 @@ They begin with a contract and an event that have already been read, and end bef
 
 | What | How |
 |-|-|
-| The rest of the printed bill: writing amounts as text, the labels, the tables and their Total row, and the sections on deadlines, spending and offers | On generated parties, every line is compared with a slow model's, and the printed amounts are added up. Examples fix the spacing, single cents and long names. A script adds up a bill of over 50,000 lines |
+| The rest of the printed bill: writing amounts as text, the labels, the tables and their Total row, and the sections on deadlines, resold rooms, spending and offers | On generated parties, every line is compared with a slow model's, and the printed amounts are added up. Examples fix the spacing, single cents and long names. A script adds up a bill of over 50,000 lines |
 | Reading the files, with their defaults and what's refused in them, and passing them to `price` unchanged | Examples |
 | The bill as JSON | Compared with [examples/bill.json](examples/bill.json) |
 | The wording of a refusal, and the exit codes | Examples, and a script for exit code 3 |

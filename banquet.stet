@@ -204,7 +204,7 @@ fn work_out(contract: Contract, event: Event) -> Bill {
   }
 }
 
-// `resale` is what the resold rooms are worth at the contract's prices.
+// `resale` is what the resold rooms that count are worth at the contract's prices.
 data Bedrooms { nights: List<Night>, charge: Money, resale: Money }
 
 fn settle_nights(contract: Contract, event: Event) -> Bedrooms {
@@ -255,7 +255,7 @@ fn settle_nights(contract: Contract, event: Event) -> Bedrooms {
     }
 
     charge = money.add(charge, rooms.charge())
-    resale = money.add(resale, money.times(rooms.price, rooms.resold))
+    resale = money.add(resale, money.times(rooms.price, rooms.resold_counted()))
     nights.push(Night { date, rooms })
   }
 

@@ -3,6 +3,7 @@
 import time { Date }
 import ./banquet { price }
 import ./booking { Block, Contract, Event }
+import ./guarantees { Usage }
 import ./owed
 import ./reductions { Count, Deadline, Reduction, reported_by }
 import ./upgrades { Offer }
@@ -46,18 +47,19 @@ pub proof fn an_empty_room_never_costs_more(contract: Contract, fuller: Event, e
   prove owed.resale(contract, emptier) >= owed.resale(contract, fuller)
 }
 
-// Every shortfall is just what it would be if the family had slept in the resold rooms itself.
+// Every shortfall is just what it would be if the family had slept in the resold rooms itself, as
+// far as its block had any left.
 pub proof fn a_resold_room_is_never_a_shortfall(
   contract: Contract,
   resold: Event,
   slept_in: Event,
 ) {
   require differ_only_in_rooms(resold, slept_in)
-  require every date, _ in contract.nights {
+  require every date, block in contract.nights {
     resold.nights.get(date) is some(real)
       and slept_in.nights.get(date) is some(imagined)
       and imagined.reductions == real.reductions
-      and imagined.used == real.used + real.resold
+      and imagined.used == max(real.used, min(real.used + real.resold, block.booked))
       and imagined.resold == 0
   }
 
@@ -88,14 +90,25 @@ pub proof fn the_venue_gets_its_minimum(contract: Contract, event: Event) {
       and credit
         <= contract.nights.entry_list().sum(night => paid_by_others(event, night.key, night.value))
   }
+
+  prove every night in contract.nights.entry_list() {
+    owed.night_resale(event, night.key, night.value)
+      == paid_by_others(event, night.key, night.value)
+  }
+}
+
+spec fn paid_by_others(event: Event, date: Date, block: Block) -> Int {
+  usage = event.nights.get(date) else return 0
+  block.price.units * taken_by_others(block.booked, usage)
 }
 
 // Goes through the block a room at a time. The family has the first rooms, and the hotel's other
 // customers have the next, so that no room is in both parties' hands.
-spec fn paid_by_others(event: Event, date: Date, block: Block) -> Int {
-  usage = event.nights.get(date) else return 0
-  taken = range_list(0, block.booked).count(room => usage.used <= room < usage.used + usage.resold)
-  block.price.units * taken
+spec fn taken_by_others(rooms: Count, usage: Usage) -> Int {
+  claim result == min(usage.resold, max(rooms - usage.used, 0))
+
+  if rooms == 0 { return 0 }
+  taken_by_others(rooms - 1, usage) + Int(usage.used < rooms <= usage.used + usage.resold)
 }
 
 // Telling the venue earlier, or telling it of more, never raises the bill. Splitting a reduction

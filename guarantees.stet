@@ -17,8 +17,8 @@ pub data Settlement {
   released: Count,
   guaranteed: Count,  // booked, less released
   used: Count,
-  resold: Count,
-  short: Count,  // guaranteed, but neither used nor resold
+  resold: Count,  // as entered, though fewer may count
+  short: Count,   // guaranteed, but neither used nor resold
   used_charge: Money,
   shortfall_charge: Money,
 }
@@ -97,5 +97,8 @@ pub spec fn settles(settlement: Settlement, guarantee: Guarantee, usage: Usage) 
     and settlement.used_charge.units == guarantee.price.units * usage.used
     and settlement.shortfall_charge.units == guarantee.price.units * settlement.short
 }
+
+// The hotel can have resold only the rooms of the block that the family didn't use.
+internal fn Settlement.resold_counted(self) -> Count { min(@resold, max(@booked - @used, 0)) }
 
 internal fn Settlement.charge(self) -> Money { money.add(@used_charge, @shortfall_charge) }

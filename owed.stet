@@ -23,7 +23,7 @@ pub spec fn night_charge(contract: Contract, event: Event, date: Date, block: Bl
 
 pub spec fn night_resale(event: Event, date: Date, block: Block) -> Int {
   usage = event.nights.get(date) else return 0
-  block.price.units * usage.resold
+  block.price.units * min(usage.resold, max(block.booked - usage.used, 0))
 }
 
 pub spec fn rooms(contract: Contract, event: Event) -> Int {

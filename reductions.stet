@@ -39,6 +39,8 @@ pub spec fn reported_by(reductions: [Reduction], date: Date) -> Int {
 
 // Each deadline releases up to its allowance of what has been reported and not yet released.
 pub spec fn released_by(booked: Int, deadlines: [Deadline], reductions: [Reduction]) -> Int {
+  claim if booked >= 0 { result >= 0 }
+
   last = deadlines.last() else return 0
   earlier = released_by(booked, deadlines[..deadlines.size - 1], reductions)
   min(earlier + allowed(booked, last.free), reported_by(reductions, last.date))

@@ -121,7 +121,12 @@ fn guarantee(title: Str, settlement: Settlement) -> Text {
   }
 
   body.add("{settlement.guaranteed} guaranteed, {settlement.used} used, ")
-  if settlement.resold > 0 { body.add("{settlement.resold} resold, ") }
+  if settlement.resold > 0 {
+    counted = settlement.resold_counted()
+    body.add("{settlement.resold} resold")
+    body.add(if counted < settlement.resold { " ({counted} counted), " } else { ", " })
+  }
+
   body.add("{settlement.short} short")
   section(title, body)
 }
