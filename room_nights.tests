@@ -88,3 +88,34 @@ test "the bill says how many counted even if rooms don't count toward a minimum"
   bill = price(Contract { ..one_night(), minimum }, stay([Usage { used: 7, resold: 5 }]))
   expect prints(bill, "10 guaranteed, 7 used, 5 resold (3 counted), 0 short")
 }
+
+// There's no minimum, and the rooms' one deadline is the day after the first night.
+fn late_deadline() -> Contract {
+  Contract {
+    ..one_night(),
+    room_deadlines: [four_free_by(june(12))],
+    minimum: Minimum { amount: 0 },
+  }
+}
+
+test "a reduction that's dated after its night is refused, whatever its number or the deadlines" {
+  contract = each(late_deadline(), Contract { ..late_deadline(), room_deadlines: [] })
+  reductions: List<Reduction> = [Reduction { date: june(12), fewer: each(4, 0) }]
+  expect price(contract, stay([Usage { reductions, used: 6 }])) fails _
+}
+
+test "a reduction on the night itself uses the allowance of a later deadline" {
+  bill = price(late_deadline(), stay([Usage { reductions: [four_fewer_on(june(11))], used: 6 }]))
+  expect bill.nights[0].rooms.released == 4 and bill.total == 6600
+}
+
+test "a reduction is judged by its own night, and not by an earlier one" {
+  second = Usage { reductions: [four_fewer_on(june(12))], used: 6 }
+  bill = price(with_second_night(late_deadline()), stay([Usage { used: 6 }, second]))
+  expect bill.nights.map(night => night.rooms.short) == [4, 0] and bill.total == 7900
+}
+
+test "a guest reduction may be dated after the nights" {
+  event = Event { ..stay([Usage { used: 10 }]), guest_reductions: [four_fewer_on(june(12))] }
+  expect price(late_deadline(), event).total == 7000
+}

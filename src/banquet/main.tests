@@ -146,6 +146,8 @@ test "an event that can't be priced is refused, with the reason" with scenarios 
       == `the reductions drop more guests than were booked`
     expect refusal(`6}], "used"`, `21}], "used"`)
       == `the reductions drop more rooms than were booked on 2027-06-12`
+    expect refusal(`"used": 7`, `"reductions": [{"date": "2027-06-12", "fewer": 1}], "used": 7`)
+      == `a reduction is dated after the night of 2027-06-11`
     expect refusal(`"resold": 1`, `"resold": 11`)
       == `more rooms were resold than were booked on 2027-06-11`
     expect refusal(`11": {"used"`, `13": {"used"`) == `the contract has no rooms on 2027-06-13`
