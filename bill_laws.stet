@@ -111,6 +111,16 @@ spec fn taken_by_others(rooms: Count, usage: Usage) -> Int {
   taken_by_others(rooms - 1, usage) + Int(usage.used < rooms <= usage.used + usage.resold)
 }
 
+// However late the deadlines are, a night releases no more rooms than had been given up by then.
+pub proof fn no_room_is_released_after_its_night(contract: Contract, event: Event) {
+  claim if price(contract, event) returns bill {
+    every night in bill.nights {
+      event.nights.get(night.date) is some(usage)
+        and night.rooms.released <= reported_by(usage.reductions, night.date)
+    }
+  }
+}
+
 // Telling the venue earlier, or telling it of more, never raises the bill. Splitting a reduction
 // within a period reports the same by each deadline, so it can't change the total either way.
 pub proof fn telling_the_venue_never_costs_more(contract: Contract, prompt: Event, slow: Event) {

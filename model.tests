@@ -1,5 +1,6 @@
 // Compares the library with a slow model that goes a day at a time and a chair at a time. The
 // model calls nothing of the library's.
+import time { Date }
 import ./banquet
 import ./booking { Block, Contract, Event, Minimum }
 import ./guarantees { Guarantee, Usage }
@@ -256,7 +257,7 @@ fn reductions_of(line: Line, is_combined: Bool) -> List<Reduction> {
   [6, 5, 4, 3, 2, 1].map(day => fewer_on(day, line.drop_days.count(dropped => dropped == day)))
 }
 
-fn bill_of(party: Party, is_combined: Bool) -> banquet.Bill {
+fn bill_of(party: Party, is_combined: Bool, first_night: Int = 20) -> banquet.Bill {
   var contract = Contract {
     hall: Amount.units(party.hall),
     meals: Guarantee {
@@ -280,12 +281,12 @@ fn bill_of(party: Party, is_combined: Bool) -> banquet.Bill {
 
   for i, stay in party.stays {
     line = stay.line
-    contract.nights[march(20 + i)] = Block {
+    contract.nights[march(first_night + i)] = Block {
       booked: line.booked(),
       price: Amount.units(line.cents),
     }
 
-    event.nights[march(20 + i)] = Usage {
+    event.nights[march(first_night + i)] = Usage {
       reductions: reductions_of(line, is_combined),
       used: line.used,
       resold: stay.rooms_resold(),
@@ -316,6 +317,26 @@ test "the total and the offers agree with the model" (party: Party) {
   }
 
   expect bill.offers.map(offer => (offer.name, offer.extra.units)) == expected
+}
+
+// The other tests have their nights after every deadline and reduction. Here they're among them.
+test "a party is refused just when it drops a room after its night" (
+  party: Party,
+  first_night: Day,
+) {
+  var timely = copy party, late_nights = List<Date>()
+  for i, edit stay in timely.stays {
+    night = first_night + i
+    if stay.line.drop_days.any(day => day > night) { late_nights.push(march(night)) }
+    stay.line.drop_days.retain(day => day <= night)
+  }
+
+  bill = bill_of(timely, is_combined: false, first_night)
+  expect bill.total.units == model_total(timely, timely.minimum())
+
+  if not late_nights.is_empty() {
+    expect bill_of(party, is_combined: false, first_night) fails _
+  }
 }
 
 test "combining reductions changes nothing on the bill" (party: Party) {
