@@ -9,7 +9,6 @@ SPEC.md doesn't settle these, and each changes what a family pays. The answer gi
 4. **What is a percentage allowance a percentage of?** The number first booked, rounded down. For bedrooms it's worked out for each night by itself.
 5. **Which rooms did the hotel resell, the released ones or the guaranteed ones?** The guaranteed ones first, so that no resold night can be charged.
 6. **Is a per-meal upgrade charged for uneaten meals?** Yes, for every meal that's billed, since the kitchen prepares them all.
-8. **Can a room be released after its night has passed?** Yes, if one of `room_deadlines` is that late, since they serve every night alike. With a deadline on June 12, a reduction on that day frees rooms that stood empty on June 11. The alternative is that a reduction counts only up to its night.
 9. **Can a family raise its guest list again?** Not by a dated change. If it drops 20 of 100 for free, asks for them back, and 80 come, it's billed for 80 unless the reduction is taken out of the event. The alternative is a dated increase that restores the guarantee.
 
 ## Rules that always hold
@@ -19,6 +18,7 @@ SPEC.md doesn't settle these, and each changes what a family pays. The answer gi
 4. We get every free reduction that the contract allows and no more, and telling the venue earlier never gets us less.
 5. An upgrade that's shown as free adds nothing to the bill, and any other adds just what's shown.
 6. The bill adds up to the cent, as it's printed too, with each charge under its own name, and the venue gets its guarantees and its minimum, from us or from rooms of our block that we didn't use and that it resold.
+7. No room is released by a reduction made after its night.
 
 ## Other rules
 - A reduction that's dated on a deadline meets that deadline. One after the last deadline is never free, and the bill doesn't show it.
@@ -31,6 +31,7 @@ SPEC.md doesn't settle these, and each changes what a family pays. The answer gi
 - A night has one rate, and an empty room is charged at all of it.
 - There's one currency, with two decimal places. Tax, service charges and deposits aren't worked out.
 - An event is refused if it drops or resells more than was booked, leaves out one of the contract's nights, or names a night or an upgrade that the contract doesn't have.
+- An event is refused if one of a night's reductions is dated after that night, whatever its number and the deadlines. One on the night itself is accepted, and a room deadline may fall after a night. Guest reductions may have any date.
 - A file with an unknown field, or with a night or an upgrade named twice, is refused.
 - Upgrades add to one another, and none replaces another.
 - Upgrades are billed in the event's order, and offered in the contract's.

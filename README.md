@@ -35,7 +35,7 @@ Deadlines go in date order. Each has a `date` and its own `free` allowance, whic
 |-|-|
 | `attended` | The final attendance |
 | `guest_reductions` (optional) | In any order, each with a `date` and how many `fewer` than before |
-| `nights` | For each of the contract's nights, the rooms `used`, and any `reductions` and number `resold` |
+| `nights` | For each of the contract's nights, the rooms `used`, and any `reductions` and number `resold`. A reduction can't be dated after its night |
 | `upgrades` (optional) | The names of those that were ordered |
 | `extras` (optional) | What was spent on other food and drink |
 
@@ -70,6 +70,7 @@ For every contract and event that the library prices:
 - **A room that the family didn't use and the hotel resold is never a shortfall.** The shortfalls on rooms and on spending are just what they'd be if the family had slept in it.
 - **Splitting a reduction gains nothing.** Several in one deadline period release exactly as much as one combined reduction.
 - **The family gets every free reduction, and no more.** No deadline releases more than its allowance, or any that weren't reported by then, and no other use of the allowances would release more.
+- **No room is released after its night.** A night never releases more rooms than the family had given up by then, and an event with a reduction that's dated after its night is refused.
 - **Telling the venue never costs more.** Reporting earlier never releases less, and having reported at least as many by each deadline never raises the total.
 - **Upgrades keep their names.** Each that was ordered is billed once, under its own name and at its own cost.
 - **An offer is kept.** Every upgrade that wasn't ordered is offered once, at its own cost, and ordering one raises the total by just the amount offered.

@@ -53,6 +53,7 @@ pub data Spending { minimum: Money, counted: Money, resale_credit: Money, shortf
 pub type Refusal =
   | too_many_guests_dropped
   | too_many_rooms_dropped(Date)
+  | reduction_after_night(Date)
   | too_many_resold(Date)
   | night_not_booked(Date)
   | night_not_reported(Date)
@@ -64,6 +65,7 @@ Refusal is Shown {
     match self {
       :too_many_guests_dropped => "the reductions drop more guests than were booked"
       :too_many_rooms_dropped(date) => "the reductions drop more rooms than were booked on {date}"
+      :reduction_after_night(date) => "a reduction is dated after the night of {date}"
       :too_many_resold(date) => "more rooms were resold than were booked on {date}"
       :night_not_booked(date) => "the contract has no rooms on {date}"
       :night_not_reported(date) => "the event doesn't say how many rooms were used on {date}"
@@ -144,6 +146,8 @@ spec fn is_true_reason(refusal: Refusal, contract: Contract, event: Event) -> Bo
     :too_many_rooms_dropped(date) => contract.nights.get(date) is some(block)
       and event.nights.get(date) is some(usage)
       and usage.reductions.sum(reduction => reduction.fewer) > block.booked
+    :reduction_after_night(date) => event.nights.get(date) is some(usage)
+      and any reduction in usage.reductions { reduction.date > date }
     :too_many_resold(date) => contract.nights.get(date) is some(block)
       and event.nights.get(date) is some(usage)
       and usage.resold > block.booked
@@ -230,11 +234,14 @@ fn settle_nights(contract: Contract, event: Event) -> Bedrooms {
 
   var nights = List<Night>(), charge: Money = 0, resale: Money = 0
   for at, night in contract.nights.entry_list() {
-    // These say what the two sums hold, without which the proof is slow and easily lost.
+    // These say what holds of the nights so far, without which the proof is slow and easily lost.
     invariant charge.units == contract.nights.entry_list()[..at]
       .sum(done => owed.night_charge(contract, event, done.key, done.value))
     invariant resale.units == contract.nights.entry_list()[..at]
       .sum(done => owed.night_resale(event, done.key, done.value))
+    invariant every done in contract.nights.entry_list()[..at] {
+      owed.night_fits(contract, event, done.key, done.value)
+    }
 
     date = night.key
     prove contract.nights.get(date) == night.value  // A refusal is judged by its date alone.
@@ -246,6 +253,12 @@ fn settle_nights(contract: Contract, event: Event) -> Bedrooms {
 
     // Taking a missing night as empty would charge for the whole block.
     usage = event.nights.get(date) else fail Refusal.night_not_reported(date)
+
+    // The deadlines serve every night, so a late one could otherwise free a room that stood empty.
+    if usage.reductions.any(reduction => reduction.date > date) {
+      fail Refusal.reduction_after_night(date)
+    }
+
     rooms = settle(contract.room_guarantee(night.value), usage) catch e {
       match e {
         ReducedBelowZero(_) => fail Refusal.too_many_rooms_dropped(date)

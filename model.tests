@@ -335,7 +335,8 @@ test "a party is refused just when it drops a room after its night" (
   expect bill.total.units == model_total(timely, timely.minimum())
 
   if not late_nights.is_empty() {
-    expect bill_of(party, is_combined: false, first_night) fails _
+    expect bill_of(party, is_combined: false, first_night) fails :reduction_after_night(night)
+      and late_nights.has(night)
   }
 }
 

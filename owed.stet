@@ -58,9 +58,13 @@ pub spec fn fits(contract: Contract, event: Event) -> Bool {
 
 pub spec fn nights_fit(contract: Contract, event: Event) -> Bool {
   (every date, _ in event.nights { contract.nights.has(date) })
-    and every date, block in contract.nights {
-      event.nights.get(date) is some(usage) and is_possible(contract.room_guarantee(block), usage)
-    }
+    and every date, block in contract.nights { night_fits(contract, event, date, block) }
+}
+
+pub spec fn night_fits(contract: Contract, event: Event, date: Date, block: Block) -> Bool {
+  event.nights.get(date) is some(usage)
+    and is_possible(contract.room_guarantee(block), usage)
+    and every reduction in usage.reductions { reduction.date <= date }
 }
 
 // Every amount fits in an Int of cents.

@@ -101,7 +101,8 @@ fn late_deadline() -> Contract {
 test "a reduction that's dated after its night is refused, whatever its number or the deadlines" {
   contract = each(late_deadline(), Contract { ..late_deadline(), room_deadlines: [] })
   reductions: List<Reduction> = [Reduction { date: june(12), fewer: each(4, 0) }]
-  expect price(contract, stay([Usage { reductions, used: 6 }])) fails _
+  event = stay([Usage { reductions, used: 6 }])
+  expect price(contract, event) fails :reduction_after_night(Date { month: 6, day: 11, .. })
 }
 
 test "a reduction on the night itself uses the allowance of a later deadline" {
