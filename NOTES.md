@@ -1,15 +1,7 @@
 # Notes
 
 ## Open questions
-SPEC.md doesn't settle these, and each changes what a family pays. The answer given is what the program does.
-
-1. **What counts toward the spending minimum?** SPEC.md says "total spending", so the hall and the bedrooms count as well as the food. A contract with a minimum on food and drink alone can leave either out.
-2. **Does a free reduction lower the spending minimum?** No. It lowers the guarantee only, so what it saves may come back as a spending shortfall, which upgrades can then use.
-3. **What becomes of a reduction that's over its period's allowance?** The excess waits, and uses the allowance of later deadlines. Otherwise a family would pay more for telling the venue early. Allowance that's unused at its deadline is lost.
-4. **What is a percentage allowance a percentage of?** The number first booked, rounded down. For bedrooms it's worked out for each night by itself.
-5. **Which rooms did the hotel resell, the released ones or the guaranteed ones?** The guaranteed ones first, so that no resold night can be charged.
-6. **Is a per-meal upgrade charged for uneaten meals?** Yes, for every meal that's billed, since the kitchen prepares them all.
-9. **Can a family raise its guest list again?** Not by a dated change. If it drops 20 of 100 for free, asks for them back, and 80 come, it's billed for 80 unless the reduction is taken out of the event. The alternative is a dated increase that restores the guarantee.
+None.
 
 ## Rules that always hold
 1. We're never charged twice for the same loss. Meals that we paid for but didn't eat count toward the spending minimum, and so do empty bedrooms if bedrooms count at all.
@@ -21,10 +13,16 @@ SPEC.md doesn't settle these, and each changes what a family pays. The answer gi
 7. No room is released by a reduction made after its night.
 
 ## Other rules
+- The hall and the bedrooms count toward the spending minimum, as well as the food. A contract with a minimum on food and drink alone can leave either out.
+- A free reduction lowers the guarantee, and not the spending minimum. So what it saves may come back as a spending shortfall, which upgrades can then use.
+- What's over a period's allowance waits, and uses the allowance of later deadlines. Allowance that's unused at its deadline is lost.
+- A percentage allowance is of the number first booked, rounded down. For bedrooms it's worked out for each night by itself.
+- The guest list has no dated increase. A family that drops 20 of 100 for free and asks for them back is billed for 80 if 80 come, unless it takes the reduction out of the event.
 - A reduction that's dated on a deadline meets that deadline. One after the last deadline is never free, and the bill doesn't show it.
 - Two reductions with the same date and number both count.
 - More guests or rooms than were guaranteed, or even booked, are charged at the contract's price.
 - Each night stands alone: a room that's used or resold on one night doesn't make up for an empty one on another.
+- The hotel is taken to have resold guaranteed rooms before released ones, so that no resold room is charged.
 - On each night, the resold rooms that count are the smaller of the number entered and the rooms of the block that the family didn't use, released ones included. Only those earn a credit toward the minimum.
 - A night whose used and resold rooms together are more than were booked isn't refused, since the family may take extra rooms after the hotel has resold some of its block.
 - The bill's `resold` is the number entered. When fewer count, the night's printed line says so, as in `5 resold (3 counted)`, whether or not rooms count toward the minimum.
@@ -33,6 +31,7 @@ SPEC.md doesn't settle these, and each changes what a family pays. The answer gi
 - An event is refused if it drops or resells more than was booked, leaves out one of the contract's nights, or names a night or an upgrade that the contract doesn't have.
 - An event is refused if one of a night's reductions is dated after that night, whatever its number and the deadlines. One on the night itself is accepted, and a room deadline may fall after a night. Guest reductions may have any date.
 - A file with an unknown field, or with a night or an upgrade named twice, is refused.
+- A per-meal upgrade is charged for every meal that's billed, eaten or not, since the kitchen prepares them all.
 - Upgrades add to one another, and none replaces another.
 - Upgrades are billed in the event's order, and offered in the contract's.
 - The printed bill has no line for a shortfall, or for other food and drink, when there's none.

@@ -39,6 +39,8 @@ Deadlines go in date order. Each has a `date` and its own `free` allowance, whic
 | `upgrades` (optional) | The names of those that were ordered |
 | `extras` (optional) | What was spent on other food and drink |
 
+The guest list has no dated increase. A family whose guests come back takes the reduction out of the event.
+
 ## The library
 
 The library does no input or output. Add it to your project with `stet add DIR family/banquet`, where DIR is this folder. Then call `banquet.price(contract, event)`, which returns a `Bill` or fails with a `Refusal`. To lay a bill out as text, import `family/banquet/statement` and call `statement.render(bill)`.
