@@ -8,9 +8,12 @@ None.
 2. A room that we didn't use and that the hotel resold is never charged to us as a shortfall, on rooms or on spending.
 3. Several small reductions never get more free allowance than one combined reduction in the same deadline period.
 4. We get every free reduction that the contract allows and no more, and telling the venue earlier never gets us less.
-5. An upgrade that's shown as free adds nothing to the bill, and any other adds just what's shown.
+5. An upgrade that's shown as free adds nothing to the bill, surcharges included, and any other adds just what's shown, to the cent.
 6. The bill adds up to the cent, as it's printed too, with each charge under its own name, and the venue gets its guarantees and its minimum, from us or from rooms of our block that we didn't use and that it resold.
 7. No room is released by a reduction made after its night.
+8. An absent guest, an empty room or telling the venue earlier never raises the total, surcharges included.
+9. We pay each surcharge once, on its own group's charges alone, and never on a room that we didn't use and the hotel resold.
+10. What we paid, plus what's still to pay, less any refund, is the total. We never both owe and get a refund.
 
 ## Other rules
 - The hall and the bedrooms count toward the spending minimum, as well as the food. A contract with a minimum on food and drink alone can leave either out.
@@ -27,7 +30,15 @@ None.
 - A night whose used and resold rooms together are more than were booked isn't refused, since the family may take extra rooms after the hotel has resold some of its block.
 - The bill's `resold` is the number entered. When fewer count, the night's printed line says so, as in `5 resold (3 counted)`, whether or not rooms count toward the minimum.
 - A night has one rate, and an empty room is charged at all of it.
-- There's one currency, with two decimal places. Tax, service charges and deposits aren't worked out.
+- There's one currency, with two decimal places.
+- Surcharges are on three groups. The hall is one. Food is every billed meal, eaten or not, ordered upgrades, and other food and drink. Rooms is every night's used rooms and room shortfall. A resale credit is in no group.
+- Service is its rate of the group's whole sum, rounded once to the nearest cent, with half a cent going up. Tax is rounded likewise, and is on the sum plus the rounded service, unless the contract says that service isn't taxed.
+- The minimum is measured before surcharges.
+- The spending shortfall carries no surcharge, unless the contract sets `on_spending_shortfall`. Then it's part of the food group's sum.
+- That setting is refused, whatever the rates, if the contract has a night, and a minimum above zero toward which rooms count. Giving up a room could then raise the bill.
+- An offer's price is the menu's. What it adds is the whole rise in the total, which may be more than its price, and it's free only when that's zero.
+- Payments may have any dates, and identical ones both count. They change no charge, offer or total, and don't count toward the minimum. What's overpaid is refunded.
+- A bill is refused as too large if an amount that it shows is, including what was paid in all and what an offer adds.
 - An event is refused if it drops or resells more than was booked, leaves out one of the contract's nights, or names a night or an upgrade that the contract doesn't have.
 - An event is refused if one of a night's reductions is dated after that night, whatever its number and the deadlines. One on the night itself is accepted, and a room deadline may fall after a night. Guest reductions may have any date.
 - A file with an unknown field, or with a night or an upgrade named twice, is refused.
@@ -35,3 +46,5 @@ None.
 - Upgrades add to one another, and none replaces another.
 - Upgrades are billed in the event's order, and offered in the contract's.
 - The printed bill has no line for a shortfall, or for other food and drink, when there's none.
+- Just above Total comes a line for each surcharge that isn't 0.00, in the order hall, food, rooms, with service before tax. It gives the rate, with no trailing zeros, and the amount that it's of.
+- If there are payments, even of 0.00, a section `Payments` follows the Total. It lists them by date, with ties in the event's order. Then come `Paid`, and either `Refund due`, if we overpaid, or else `Still to pay`.
