@@ -21,6 +21,16 @@ pub fn times(price: Money, count: Count) -> Money {
   Amount.units(price.units.checked_mul(count) else fail TooLarge {})
 }
 
+pub fn from_cents(cents: i128) -> Money {
+  require cents >= 0
+
+  claim fails == (cents > Int.max_value())
+  claim if succeeds { result.units == cents }
+
+  if cents > Int.max_value() { fail TooLarge {} }
+  Amount.units(Int(cents))
+}
+
 // How far `amount` is below `target`, or zero if it isn't below.
 pub fn gap(amount: Money, target: Money) -> Money {
   claim result.units == max(target.units - amount.units, 0)
