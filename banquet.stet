@@ -9,6 +9,7 @@ import ./guarantees { ResoldTooMany, settle, settles }
 import ./money { TooLarge }
 import ./owed
 import ./reductions { ReducedBelowZero }
+import ./surcharges { FoodTab, levies }
 import ./upgrades { NotOnMenu, bills_order, upgrade_cost }
 
 // What a caller needs to write a contract and an event, and to read a bill.
@@ -28,6 +29,11 @@ pub type Deadlines = reductions.Deadlines
 pub type Percent = reductions.Percent
 pub type Period = reductions.Period
 pub type Reduction = reductions.Reduction
+pub type BilledSurcharges = surcharges.BilledSurcharges
+pub type Rate = surcharges.Rate
+pub type Rates = surcharges.Rates
+pub type Surcharge = surcharges.Surcharge
+pub type Surcharges = surcharges.Surcharges
 pub type Charge = upgrades.Charge
 pub type Menu = upgrades.Menu
 pub type Offer = upgrades.Offer
@@ -40,6 +46,8 @@ pub data Bill is Json {
   extras: Money,
   nights: List<Night>,  // in the contract's order
   spending: Spending,
+  subtotal: Money,  // before surcharges
+  surcharges: BilledSurcharges,
   total: Money,
   offers: List<Offer>,  // each upgrade that wasn't ordered
 }
@@ -94,6 +102,8 @@ pub fn price(contract: Contract, event: Event) -> Bill fails Refusal {
     result.spending.shortfall.units == owed.spending_shortfall(contract, event)
   }
 
+  claim if succeeds { result.subtotal.units == owed.subtotal(contract, event) }
+  claim if succeeds { levies_groups(result.surcharges, contract, event) }
   claim if succeeds { result.total.units == sum_of_lines(result) }
   claim if succeeds {
     result.hall == contract.hall and result.extras == event.extras
@@ -121,6 +131,7 @@ pub fn price(contract: Contract, event: Event) -> Bill fails Refusal {
   claim if succeeds {
     every offer in result.offers {
       offer.cost.units == upgrade_cost(contract.upgrades, offer.name, meals)
+        and offer.extra.units == owed.extra(contract, event, offer.name)
     }
   }
 
@@ -130,9 +141,10 @@ pub fn price(contract: Contract, event: Event) -> Bill fails Refusal {
     }
   }
 
-  // The venue gets its minimum, from the family or from those who took its rooms.
+  // The venue gets its minimum, from the family or from those who took its rooms. Surcharges
+  // are on top of that.
   claim if succeeds {
-    result.total.units + owed.resale(contract, event) >= contract.minimum.amount.units
+    result.subtotal.units + owed.resale(contract, event) >= contract.minimum.amount.units
   }
 
   work_out(contract, event) catch TooLarge(_) { fail Refusal.too_large }
@@ -161,7 +173,23 @@ spec fn is_true_reason(refusal: Refusal, contract: Contract, event: Event) -> Bo
 internal spec fn sum_of_lines(bill: Bill) -> Int {
   food = charged(bill.meals) + bill.upgrades.sum(charge => charge.cost.units) + bill.extras.units
   rooms = bill.nights.sum(night => charged(night.rooms))
-  bill.hall.units + food + rooms + bill.spending.shortfall.units
+  bill.hall.units + food + rooms + bill.spending.shortfall.units + surcharged(bill.surcharges)
+}
+
+internal spec fn surcharged(billed: BilledSurcharges) -> Int {
+  billed.hall.service.units
+    + billed.hall.tax.units
+    + billed.food.service.units
+    + billed.food.tax.units
+    + billed.rooms.service.units
+    + billed.rooms.tax.units
+}
+
+spec fn levies_groups(billed: BilledSurcharges, contract: Contract, event: Event) -> Bool {
+  terms = contract.surcharges
+  levies(billed.hall, terms.hall, terms.service_is_taxed, contract.hall.units)
+    and levies(billed.food, terms.food, terms.service_is_taxed, owed.food(contract, event))
+    and levies(billed.rooms, terms.rooms, terms.service_is_taxed, owed.rooms(contract, event))
 }
 
 spec fn settles_nights(nights: [Night], contract: Contract, event: Event) -> Bool {
@@ -195,6 +223,10 @@ fn work_out(contract: Contract, event: Event) -> Bill {
   bedrooms = settle_nights(contract, event)
   spending = check_minimum(contract.minimum, contract.hall, food, bedrooms)
   charges = money.add(money.add(contract.hall, food), bedrooms.charge)
+  subtotal = money.add(charges, spending.shortfall)
+
+  tab = FoodTab { surcharges: contract.surcharges, sum: food, shortfall: spending.shortfall }
+  billed = contract.surcharges.on(contract.hall, tab.sum, bedrooms.charge)
 
   Bill {
     hall: contract.hall,
@@ -203,8 +235,10 @@ fn work_out(contract: Contract, event: Event) -> Bill {
     extras: event.extras,
     nights: bedrooms.nights,
     spending,
-    total: money.add(charges, spending.shortfall),
-    offers: upgrades.offers(contract.upgrades, event.upgrades, billed_meals, spending.shortfall),
+    subtotal,
+    surcharges: billed,
+    total: money.add(subtotal, billed.charge()),
+    offers: upgrades.offers(contract.upgrades, event.upgrades, billed_meals, tab),
   }
 }
 

@@ -86,7 +86,8 @@ pub proof fn a_resold_room_is_never_a_shortfall(
 pub proof fn the_venue_gets_its_minimum(contract: Contract, event: Event) {
   claim if price(contract, event) returns bill {
     credit = bill.spending.resale_credit.units
-    bill.total.units + credit >= contract.minimum.amount.units
+    bill.total >= bill.subtotal
+      and bill.subtotal.units + credit >= contract.minimum.amount.units
       and credit
         <= contract.nights.entry_list().sum(night => paid_by_others(event, night.key, night.value))
   }

@@ -4,6 +4,7 @@ import time { Date }
 import ./guarantees { Guarantee, Usage }
 import ./money { Money }
 import ./reductions { Count, Deadlines, Reduction }
+import ./surcharges { Surcharges }
 import ./upgrades { Menu }
 
 pub data Contract is Json {
@@ -13,6 +14,7 @@ pub data Contract is Json {
   room_deadlines: Deadlines = [],  // These apply to each night by itself.
   minimum: Minimum = Minimum { amount: 0 },
   upgrades: Menu = Map(),
+  surcharges: Surcharges = Surcharges {},
 }
 
 // The bedrooms that are reserved for one night.

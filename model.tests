@@ -8,6 +8,7 @@ import ./money { Amount }
 import ./reductions { Allowance, Deadline, Deadlines, Percent, Reduction }
 import ./samples { fewer_on, march }
 import ./statement
+import ./surcharges { Rate, Rates, Surcharges }
 import ./upgrades { Upgrade }
 
 // Numbers and days are few, so that reductions often share a period or fall on a deadline.
@@ -27,6 +28,12 @@ data Treat { cents: Cents, is_per_meal: Bool, is_ordered: Bool }
 type Stays = List<Stay> where it.size <= 4
 type Treats = List<Treat> where it.size <= 4
 
+// Rates are in thousandths of a percent. Round ones often land on half a cent.
+type Thousandths = Int where 0 <= it <= 100_000
+type Levy = nothing | whole(Percent) | fine(Thousandths)
+data Group { service: Levy, tax: Levy }
+data Terms { hall: Group, food: Group, rooms: Group, service_is_taxed: Bool }
+
 data Party {
   hall: Cents,
   extras: Cents,
@@ -40,6 +47,7 @@ data Party {
   cents_short: Near?,
   counts_hall: Bool,
   counts_rooms: Bool,
+  terms: Terms?,
 }
 
 fn Line.booked(self) -> Int { @kept + @drop_days.size }
@@ -120,9 +128,62 @@ fn model_spending(party: Party, minimum: Int) -> (Int, Int) {
   (paid, needed - paid)
 }
 
-fn model_total(party: Party, minimum: Int) -> Int {
+fn model_subtotal(party: Party, minimum: Int) -> Int {
   (paid, missing) = model_spending(party, minimum)
   paid + max(missing, 0)
+}
+
+fn Levy.thousandths(self) -> Int {
+  match self {
+    :nothing => 0
+    :whole(percent) => percent * 1000
+    :fine(thousandths) => thousandths
+  }
+}
+
+fn Levy.of(self, cents: Int) -> Int {
+  exact = cents * @thousandths()
+  exact / 100_000 + if exact % 100_000 * 2 >= 100_000 { 1 } else { 0 }
+}
+
+fn Levy.words(self) -> Text {
+  var digits = "{@thousandths() / 1000}", rest = @thousandths() % 1000
+  if rest != 0 { digits.add(".") }
+  while rest != 0 {
+    digits.add("{rest / 100}")
+    rest = rest % 100 * 10
+  }
+
+  "{digits}%"
+}
+
+// All six surcharges, or none if the contract has no terms: each one's words, and its cents.
+fn model_surcharges(party: Party, minimum: Int) -> List<(Text, Int)> {
+  terms = party.terms else return []
+  rooms = party.stays.sum(stay => {
+    model_billed(stay.line, party.room_calendar, stay.rooms_resold()) * stay.line.cents
+  })
+
+  // Whatever was charged that isn't the hall or a room is food.
+  food = model_spending(party, minimum).0 - party.hall - rooms
+
+  var listed = List<(Text, Int)>()
+  for (name, group, sum) in [
+    ("hall", terms.hall, Int(party.hall)),
+    ("food", terms.food, food),
+    ("rooms", terms.rooms, rooms),
+  ] {
+    service = group.service.of(sum)
+    taxed = if terms.service_is_taxed { sum + service } else { sum }
+    listed.push(("Service on {name} {group.service.words()} of {dollars(sum)}", service))
+    listed.push(("Tax on {name} {group.tax.words()} of {dollars(taxed)}", group.tax.of(taxed)))
+  }
+
+  listed
+}
+
+fn model_total(party: Party, minimum: Int) -> Int {
+  model_subtotal(party, minimum) + model_surcharges(party, minimum).sum(((_, cents)) => cents)
 }
 
 fn model_counted(party: Party) -> Int { -model_spending(party, 0).1 }
@@ -188,6 +249,10 @@ fn model_charges(party: Party) -> List<Text> {
 
   (_, missing) = model_spending(party, party.minimum())
   if missing > 0 { lines.push("Spending shortfall {dollars(missing)}") }
+  for (words, cents) in model_surcharges(party, party.minimum()) {
+    if cents != 0 { lines.push("{words} {dollars(cents)}") }
+  }
+
   lines.push("Total {dollars(model_total(party, party.minimum()))}")
   lines
 }
@@ -257,6 +322,13 @@ fn reductions_of(line: Line, is_combined: Bool) -> List<Reduction> {
   [6, 5, 4, 3, 2, 1].map(day => fewer_on(day, line.drop_days.count(dropped => dropped == day)))
 }
 
+fn rates_of(group: Group) -> Rates {
+  Rates {
+    service: Rate.units(group.service.thousandths()),
+    tax: Rate.units(group.tax.thousandths()),
+  }
+}
+
 fn bill_of(party: Party, is_combined: Bool, first_night: Int = 20) -> banquet.Bill {
   var contract = Contract {
     hall: Amount.units(party.hall),
@@ -271,6 +343,15 @@ fn bill_of(party: Party, is_combined: Bool, first_night: Int = 20) -> banquet.Bi
       counts_hall: party.counts_hall,
       counts_rooms: party.counts_rooms,
     },
+  }
+
+  if party.terms is some(terms) {
+    contract.surcharges = Surcharges {
+      hall: rates_of(terms.hall),
+      food: rates_of(terms.food),
+      rooms: rates_of(terms.rooms),
+      service_is_taxed: terms.service_is_taxed,
+    }
   }
 
   var event = Event {
@@ -309,6 +390,7 @@ fn bill_of(party: Party, is_combined: Bool, first_night: Int = 20) -> banquet.Bi
 
 test "the total and the offers agree with the model" (party: Party) {
   bill = bill_of(party, is_combined: false)
+  expect bill.subtotal.units == model_subtotal(party, party.minimum())
   expect bill.total.units == model_total(party, party.minimum())
 
   var expected = List<(Text, Int)>()

@@ -2,6 +2,7 @@
 import time { Date }
 import ./booking { Block, Contract, Event }
 import ./guarantees { Guarantee, Usage, billed_count, is_possible }
+import ./surcharges { surcharge_on }
 import ./upgrades { order_cost, upgrade_cost }
 
 pub spec fn billed_meals(contract: Contract, event: Event) -> Int {
@@ -44,9 +45,33 @@ pub spec fn spending_shortfall(contract: Contract, event: Event) -> Int {
   max(contract.minimum.amount.units - toward_minimum(contract, event), 0)
 }
 
-pub spec fn total(contract: Contract, event: Event) -> Int {
+pub spec fn subtotal(contract: Contract, event: Event) -> Int {
   charges = contract.hall.units + food(contract, event) + rooms(contract, event)
   charges + spending_shortfall(contract, event)
+}
+
+pub spec fn total(contract: Contract, event: Event) -> Int {
+  total_with(contract, event, more_food: 0)
+}
+
+// The total if `more_food` were spent on food as well.
+pub spec fn total_with(contract: Contract, event: Event, more_food: Int) -> Int {
+  terms = contract.surcharges
+  all_food = food(contract, event) + more_food
+  shortfall = max(spending_shortfall(contract, event) - more_food, 0)
+  contract.hall.units
+    + all_food
+    + rooms(contract, event)
+    + shortfall
+    + surcharge_on(terms.hall, terms.service_is_taxed, contract.hall.units)
+    + surcharge_on(terms.food, terms.service_is_taxed, all_food)
+    + surcharge_on(terms.rooms, terms.service_is_taxed, rooms(contract, event))
+}
+
+// What ordering this upgrade as well would add to the total.
+pub spec fn extra(contract: Contract, event: Event, name: Str) -> Int {
+  cost = upgrade_cost(contract.upgrades, name, billed_meals(contract, event))
+  total_with(contract, event, cost) - total(contract, event)
 }
 
 // The event could have happened under this contract.
@@ -72,5 +97,6 @@ pub spec fn is_countable(contract: Contract, event: Event) -> Bool {
   total(contract, event) + resale(contract, event) <= Int.max_value()
     and every name, _ in contract.upgrades {
       upgrade_cost(contract.upgrades, name, billed_meals(contract, event)) <= Int.max_value()
+        and (event.upgrades.has(name) or extra(contract, event, name) <= Int.max_value())
     }
 }

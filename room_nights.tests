@@ -4,11 +4,9 @@ import ./banquet { Bill, price }
 import ./booking { Block, Contract, Event, Minimum }
 import ./guarantees { Guarantee, Usage }
 import ./reductions { Deadline, Reduction }
+import ./samples { june, may }
 import ./statement
 import ./upgrades { Offer, Upgrade }
-
-fn may(day: Int) -> Date { Date.of(2027, 5, day) else panic("May has no such day") }
-fn june(day: Int) -> Date { Date.of(2027, 6, day) else panic("June has no such day") }
 
 // With every room used it comes to 1,000 + 5,000 + 1,000, which is 1,000 under the minimum.
 fn one_night() -> Contract {

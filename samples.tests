@@ -5,6 +5,9 @@ import ./reductions { Count, Deadline, Percent, Reduction }
 // A day in March 2027.
 pub fn march(day: Int) -> Date { Date.of(2027, 3, day) else panic("March has no such day") }
 
+pub fn may(day: Int) -> Date { Date.of(2027, 5, day) else panic("May has no such day") }
+pub fn june(day: Int) -> Date { Date.of(2027, 6, day) else panic("June has no such day") }
+
 pub fn free_by(day: Int, percent: Percent) -> Deadline {
   Deadline { date: march(day), free: :percent(percent) }
 }

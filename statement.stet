@@ -3,10 +3,11 @@
 pub module
 
 import unicode
-import ./banquet { Bill, Night, Spending, charged, sum_of_lines }
+import ./banquet { Bill, Night, Spending, charged, sum_of_lines, surcharged }
 import ./booking { Contract, Event }
 import ./guarantees { Settlement }
 import ./money { Money }
+import ./surcharges { BilledSurcharges, Rate, Surcharge }
 import ./upgrades { Offer }
 
 type Row = List<Text>
@@ -60,7 +61,7 @@ fn lines(bill: Bill) -> List<Line> {
     listed.push(Line { label: "Spending shortfall", amount: bill.spending.shortfall })
   }
 
-  listed
+  listed + surcharge_lines(bill.surcharges)
 }
 
 fn room_lines(nights: [Night]) -> List<Line> {
@@ -97,6 +98,35 @@ fn settlement_lines(settlement: Settlement, used_label: Str, short_label: Str) -
   }
 
   listed
+}
+
+fn surcharge_lines(billed: BilledSurcharges) -> List<Line> {
+  claim sum_of(result) == surcharged(billed)
+
+  group_lines("hall", billed.hall)
+    + group_lines("food", billed.food)
+    + group_lines("rooms", billed.rooms)
+}
+
+fn group_lines(group: Str, surcharge: Surcharge) -> List<Line> {
+  claim sum_of(result) == surcharge.service.units + surcharge.tax.units
+
+  var listed = List<Line>()
+  if surcharge.service > 0 {
+    detail = rate_of(surcharge.rates.service, surcharge.sum)
+    listed.push(Line { label: "Service on {group}", detail, amount: surcharge.service })
+  }
+
+  if surcharge.tax > 0 {
+    detail = rate_of(surcharge.rates.tax, surcharge.taxed)
+    listed.push(Line { label: "Tax on {group}", detail, amount: surcharge.tax })
+  }
+
+  listed
+}
+
+fn rate_of(rate: Rate, amount: Money) -> Text {
+  "{rate.text().without_trailing_zeros()}% of {shown(amount)}"
 }
 
 // A family that adds up the lines of its bill gets the total.

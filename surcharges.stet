@@ -1,4 +1,4 @@
-// Works out the service charge and the tax on a group of charges.
+// Works out the service charges and the taxes on the hall, the food and the rooms.
 import ./money { Money }
 
 // A percentage, with up to three decimals.
@@ -6,8 +6,17 @@ pub type Rate = Decimal(3) where 0 <= it <= 100
 
 pub data Rates { service: Rate = 0, tax: Rate = 0 }
 
+pub data Surcharges {
+  hall: Rates = Rates {},
+  food: Rates = Rates {},
+  rooms: Rates = Rates {},
+  service_is_taxed: Bool = true,
+}
+
 // One group's surcharges. `service` is its rate of `sum`, and `tax` is its rate of `taxed`.
 pub data Surcharge { rates: Rates, sum: Money, service: Money, taxed: Money, tax: Money }
+
+pub data BilledSurcharges { hall: Surcharge, food: Surcharge, rooms: Surcharge }
 
 // A rate's units are thousandths of a percent, so 100,000 of them make the whole.
 pub spec fn share(rate: Rate, cents: Int) -> Int { (cents * rate.units + 50_000) / 100_000 }
@@ -30,7 +39,7 @@ pub spec fn levies(surcharge: Surcharge, rates: Rates, service_is_taxed: Bool, c
     and surcharge.tax.units == share(rates.tax, surcharge.taxed.units)
 }
 
-pub fn levy(rates: Rates, service_is_taxed: Bool, sum: Money) -> Surcharge {
+fn levy(rates: Rates, service_is_taxed: Bool, sum: Money) -> Surcharge {
   claim fails == (taxed_cents(rates, service_is_taxed, sum.units) > Int.max_value())
   claim if succeeds { levies(result, rates, service_is_taxed, sum.units) }
 
@@ -44,6 +53,20 @@ pub fn levy(rates: Rates, service_is_taxed: Bool, sum: Money) -> Surcharge {
   }
 }
 
+internal fn Surcharges.on(self, hall: Money, food: Money, rooms: Money) -> BilledSurcharges {
+  BilledSurcharges {
+    hall: levy(@hall, @service_is_taxed, hall),
+    food: levy(@food, @service_is_taxed, food),
+    rooms: levy(@rooms, @service_is_taxed, rooms),
+  }
+}
+
+internal fn BilledSurcharges.charge(self) -> Money {
+  money.add(money.add(@hall.charge(), @food.charge()), @rooms.charge())
+}
+
+fn Surcharge.charge(self) -> Money { money.add(@service, @tax) }
+
 // Returns the service, the amount that's taxed and the tax.
 fn in_cents(rates: Rates, service_is_taxed: Bool, sum: i128) -> (i128, i128, i128) {
   service = percent_of(rates.service, sum)
@@ -56,4 +79,33 @@ fn percent_of(rate: Rate, cents: i128) -> i128 {
   claim if cents >= 0 { -50_000 < result * 100_000 - cents * rate.units <= 50_000 }
 
   (cents * rate.units + 50_000) / 100_000
+}
+
+// Where the food stands on a bill, which decides what more of it would cost. `sum` is the food
+// group's, and `shortfall` is the spending shortfall.
+pub data FoodTab { surcharges: Surcharges, sum: Money, shortfall: Money }
+
+pub spec fn rise_cents(tab: FoodTab, cost: Int) -> Int {
+  terms = tab.surcharges
+  max(cost - tab.shortfall.units, 0)
+    + surcharge_on(terms.food, terms.service_is_taxed, tab.sum.units + cost)
+    - surcharge_on(terms.food, terms.service_is_taxed, tab.sum.units)
+}
+
+// What the total would rise by with more food at this cost, which uses up the shortfall first.
+pub fn FoodTab.rise(self, cost: Money) -> Money {
+  claim fails == (rise_cents(self, cost.units) > Int.max_value())
+  claim if succeeds { result.units == rise_cents(self, cost.units) }
+
+  unmet = money.gap(@shortfall, cost)
+
+  // The group is rounded as a whole, so surcharging the cost by itself could be a cent or two out.
+  before = @surcharges.on_food(@sum.units)
+  after = @surcharges.on_food(i128(@sum.units) + cost.units)
+  money.from_cents(after - before + unmet.units)
+}
+
+fn Surcharges.on_food(self, sum: i128) -> i128 {
+  (service, _, tax) = in_cents(@food, @service_is_taxed, sum)
+  service + tax
 }

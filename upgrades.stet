@@ -1,6 +1,7 @@
 // Prices the menu upgrades that were ordered, and quotes the others.
 import ./money { Money, TooLarge }
 import ./reductions { Count }
+import ./surcharges { FoodTab, Surcharges, rise_cents }
 
 // A price per meal applies to every meal that's billed, eaten or not.
 pub type Upgrade = per_meal(Money) | flat(Money)
@@ -9,8 +10,8 @@ pub type Menu = Map<Text, Upgrade>
 pub data Charge { name: Text, cost: Money }
 pub data Order { charges: List<Charge>, cost: Money }
 
-// `extra` is what the bill would rise by if this one upgrade were added. The rest of its `cost`
-// is money that's owed anyway.
+// `cost` is the menu's price, and `extra` is what the total would rise by if this one upgrade were
+// added. That leaves out money that's owed anyway, and includes surcharges.
 pub data Offer { name: Text, cost: Money, extra: Money }
 
 pub data NotOnMenu { name: Text }
@@ -64,15 +65,19 @@ pub fn price_order(menu: Menu, ordered: Set<Text>, meals: Count) -> Order {
   Order { charges, cost: total }
 }
 
-// `owed_anyway` is the spending shortfall, which an upgrade uses up before it adds to the bill.
-pub fn offers(menu: Menu, ordered: Set<Text>, meals: Count, owed_anyway: Money) -> List<Offer> {
-  claim if every name, _ in menu { upgrade_cost(menu, name, meals) <= Int.max_value() } { succeeds }
+pub fn offers(menu: Menu, ordered: Set<Text>, meals: Count, tab: FoodTab) -> List<Offer> {
+  spec is_countable = every name, _ in menu {
+    upgrade_cost(menu, name, meals) <= Int.max_value()
+      and (ordered.has(name) or rise_cents(tab, upgrade_cost(menu, name, meals)) <= Int.max_value())
+  }
+
+  claim if is_countable { succeeds }
   claim if succeeds {
     every offer in result {
       menu.has(offer.name)
         and not ordered.has(offer.name)
         and offer.cost.units == upgrade_cost(menu, offer.name, meals)
-        and offer.extra.units == max(offer.cost.units - owed_anyway.units, 0)
+        and offer.extra.units == rise_cents(tab, offer.cost.units)
     }
   }
 
@@ -90,7 +95,7 @@ pub fn offers(menu: Menu, ordered: Set<Text>, meals: Count, owed_anyway: Money) 
   for name, upgrade in menu {
     if ordered.has(name) { continue }
     cost = upgrade.cost(meals)
-    quoted.push(Offer { name, cost, extra: money.gap(owed_anyway, cost) })
+    quoted.push(Offer { name, cost, extra: tab.rise(cost) })
   }
 
   quoted
@@ -118,7 +123,8 @@ test "each upgrade that's ordered is billed under its own name" {
 
 test "an upgrade is free up to the last cent that's owed anyway" {
   menu: Menu = Map.of_pairs([("wine", Upgrade.per_meal(2.50)), ("cake", Upgrade.flat(100.01))])
-  expect offers(menu, Set(), 40, 100).map(offer => offer.is_free()) == [true, false]
-  expect offers(menu, Set.of(["wine"]), 40, 100)
+  tab = FoodTab { surcharges: Surcharges {}, sum: 0, shortfall: 100 }
+  expect offers(menu, Set(), 40, tab).map(offer => offer.is_free()) == [true, false]
+  expect offers(menu, Set.of(["wine"]), 40, tab)
     == [Offer { name: "cake", cost: 100.01, extra: 0.01 }]
 }

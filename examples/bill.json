@@ -84,6 +84,39 @@
     "resale_credit": 576.00,
     "shortfall": 698.60
   },
+  "subtotal": 12424.00,
+  "surcharges": {
+    "hall": {
+      "rates": {
+        "service": 0.000,
+        "tax": 0.000
+      },
+      "sum": 1500.00,
+      "service": 0.00,
+      "taxed": 1500.00,
+      "tax": 0.00
+    },
+    "food": {
+      "rates": {
+        "service": 0.000,
+        "tax": 0.000
+      },
+      "sum": 7127.40,
+      "service": 0.00,
+      "taxed": 7127.40,
+      "tax": 0.00
+    },
+    "rooms": {
+      "rates": {
+        "service": 0.000,
+        "tax": 0.000
+      },
+      "sum": 3098.00,
+      "service": 0.00,
+      "taxed": 3098.00,
+      "tax": 0.00
+    }
+  },
   "total": 12424.00,
   "offers": [
     {

@@ -1,0 +1,143 @@
+// How surcharges reach the total, the offers and the printed bill.
+import ./banquet { Bill, price }
+import ./booking { Block, Contract, Event, Minimum }
+import ./guarantees { Guarantee, Usage }
+import ./money { Amount, Money }
+import ./reductions { Deadline, Reduction }
+import ./samples { june, may }
+import ./statement
+import ./surcharges { Rates, Surcharges }
+import ./upgrades { Menu, Offer, Upgrade }
+
+fn contract() -> Contract {
+  Contract {
+    hall: 1000,
+    meals: Guarantee {
+      booked: 100,
+      price: 50,
+      deadlines: [Deadline { date: may(1), free: :percent(20) }],
+    },
+    nights: Map.of_pairs([(june(11), Block { booked: 10, price: 100 })]),
+    minimum: Minimum { amount: 5000, counts_hall: false, counts_rooms: false },
+    upgrades: Map.of_pairs([
+      ("toast", Upgrade.per_meal(7.50)),
+      ("prime rib", Upgrade.per_meal(14)),
+    ]),
+    surcharges: Surcharges {
+      hall: Rates { tax: 8.875 },
+      food: Rates { service: 22, tax: 8.875 },
+      rooms: Rates { tax: 14.75 },
+    },
+  }
+}
+
+// 80 meals and 9 rooms are billed.
+fn event() -> Event {
+  Event {
+    guest_reductions: [Reduction { date: may(1), fewer: 30 }],
+    attended: 70,
+    nights: Map.of_pairs([(june(11), Usage { used: 7, resold: 1 })]),
+  }
+}
+
+fn with_toast() -> Event { Event { ..event(), upgrades: Set.of(["toast"]) } }
+
+// A contract with nothing in it.
+fn bare() -> Contract {
+  Contract { hall: 0, meals: Guarantee { booked: 0, price: 0, deadlines: [] } }
+}
+
+// The printed lines, with single spaces between their words.
+fn printed(bill: Bill) -> List<Text> {
+  statement.render(bill).lines().map(line => line.words().list().join(" "))
+}
+
+fn surcharge_lines(bill: Bill) -> List<Text> { printed(bill).filter(line => line.contains("% of")) }
+
+test "each group has its own surcharges, and the spending shortfall has none" {
+  bill = price(contract(), event())
+  expect bill.spending.shortfall == 1000 and bill.subtotal == 6900 and bill.total == 8434.60
+  expect statement.render(bill).starts_with("""
+    Bill
+      Hall                                              1,000.00
+      Meals eaten                           70 x 50.00  3,500.00
+      Meal shortfall                        10 x 50.00    500.00
+      Rooms on 2027-06-11                   7 x 100.00    700.00
+      Room shortfall on 2027-06-11          2 x 100.00    200.00
+      Spending shortfall                                1,000.00
+      Tax on hall                   8.875% of 1,000.00     88.75
+      Service on food                  22% of 4,000.00    880.00
+      Tax on food                   8.875% of 4,880.00    433.10
+      Tax on rooms                    14.75% of 900.00    132.75
+      Total                                             8,434.60
+
+    Meals
+    """)
+}
+
+test "an offer keeps the menu's price, and adds its surcharges" {
+  expect price(contract(), event()).offers == [
+    Offer { name: "toast", cost: 600, extra: 196.97 },
+    Offer { name: "prime rib", cost: 1120, extra: 487.67 },
+  ]
+
+  bill = price(contract(), with_toast())
+  expect bill.surcharges.food.tax == 498.07 and bill.total == 8631.57
+}
+
+test "service that isn't taxed is left out of what's taxed" {
+  var untaxed = contract()
+  untaxed.surcharges.service_is_taxed = false
+  bill = price(untaxed, Event { ..event(), extras: 212.40 })
+  expect bill.spending.shortfall == 787.60 and bill.surcharges.food.service == 926.73
+  expect printed(bill).has("Tax on food 8.875% of 4,212.40 373.85") and bill.total == 8422.08
+}
+
+test "a resale credit carries no surcharge" {
+  bill = price(Contract { ..contract(), minimum: Minimum { amount: 7000 } }, event())
+  expect bill.spending.resale_credit == 100 and bill.spending.shortfall == 1000
+  expect bill.surcharges == price(contract(), event()).surcharges and bill.total == 8434.60
+}
+
+test "a group is rounded once, and not night by night" {
+  var two_nights = Contract { ..bare(), surcharges: Surcharges { rooms: Rates { tax: 5 } } }
+  var stay = Event { attended: 0 }
+  for day in [11, 12] {
+    two_nights.nights[june(day)] = Block { booked: 1, price: 99.90 }
+    stay.nights[june(day)] = Usage { used: 1 }
+  }
+
+  bill = price(two_nights, stay)
+  expect surcharge_lines(bill) == ["Tax on rooms 5% of 199.80 9.99"] and bill.total == 209.79
+}
+
+test "a surcharge that rounds to nothing has no line, and a rate keeps the zeros that matter" {
+  surcharges = Surcharges {
+    hall: Rates { service: 100, tax: 0.05 },
+    food: Rates { service: 0.001, tax: 10 },
+  }
+
+  bill = price(Contract { ..bare(), hall: 10, surcharges }, Event { attended: 0, extras: 1 })
+  expect surcharge_lines(bill) == [
+    "Service on hall 100% of 10.00 10.00",
+    "Tax on hall 0.05% of 20.00 0.01",
+    "Tax on food 10% of 1.00 0.10",
+  ]
+}
+
+fn largest() -> Money { Amount.units(Int.max_value()) }
+
+test "a total or an offer that's too large with its surcharges is refused" {
+  surcharges = Surcharges { hall: Rates { tax: 0.001 }, food: Rates { tax: 0.001 } }
+  nobody = Event { attended: 0 }
+  expect price(Contract { ..bare(), hall: largest(), surcharges }, nobody) fails :too_large
+
+  upgrades: Menu = Map.of_pairs([("moon", Upgrade.flat(largest()))])
+  expect price(Contract { ..bare(), upgrades, surcharges }, nobody) fails :too_large
+}
+
+test "an offer is quoted if what it adds fits, though the total with it wouldn't" {
+  upgrades: Menu = Map.of_pairs([("moon", Upgrade.flat(largest()))])
+  bill = price(Contract { ..bare(), upgrades }, Event { attended: 0, extras: largest() })
+  expect bill.total == largest() and bill.offers[0].extra == largest()
+}
