@@ -67,6 +67,7 @@ pub type Refusal =
   | night_not_reported(Date)
   | unknown_upgrade(Text)
   | too_large
+  | surcharged_shortfall_with_rooms
 
 Refusal is Shown {
   fn text(self) -> Text {
@@ -79,16 +80,19 @@ Refusal is Shown {
       :night_not_reported(date) => "the event doesn't say how many rooms were used on {date}"
       :unknown_upgrade(name) => "the contract has no upgrade named \"{name}\""
       :too_large => "an amount is too large to work out exactly"
+      :surcharged_shortfall_with_rooms =>
+        "the spending shortfall can't carry surcharges while rooms count toward the minimum"
     }
   }
 }
 
 pub fn price(contract: Contract, event: Event) -> Bill fails Refusal {
   spec meals = owed.billed_meals(contract, event)
+  spec is_acceptable = owed.is_sound(contract) and owed.fits(contract, event)
 
   claim never panics
-  claim if succeeds { owed.fits(contract, event) }
-  claim if owed.fits(contract, event) and owed.is_countable(contract, event) { succeeds }
+  claim if succeeds { is_acceptable }
+  claim if is_acceptable and owed.is_countable(contract, event) { succeeds }
 
   claim if fails refusal { is_true_reason(refusal, contract, event) }
 
@@ -147,6 +151,7 @@ pub fn price(contract: Contract, event: Event) -> Bill fails Refusal {
     result.subtotal.units + owed.resale(contract, event) >= contract.minimum.amount.units
   }
 
+  if contract.has_surcharge_conflict() { fail Refusal.surcharged_shortfall_with_rooms }
   work_out(contract, event) catch TooLarge(_) { fail Refusal.too_large }
 }
 
@@ -167,6 +172,7 @@ spec fn is_true_reason(refusal: Refusal, contract: Contract, event: Event) -> Bo
     :night_not_reported(date) => contract.nights.has(date) and not event.nights.has(date)
     :unknown_upgrade(name) => event.upgrades.has(name) and not contract.upgrades.has(name)
     :too_large => not owed.is_countable(contract, event)
+    :surcharged_shortfall_with_rooms => not owed.is_sound(contract)
   }
 }
 
@@ -187,8 +193,9 @@ internal spec fn surcharged(billed: BilledSurcharges) -> Int {
 
 spec fn levies_groups(billed: BilledSurcharges, contract: Contract, event: Event) -> Bool {
   terms = contract.surcharges
+  food = owed.food_group(contract, event, more_food: 0)
   levies(billed.hall, terms.hall, terms.service_is_taxed, contract.hall.units)
-    and levies(billed.food, terms.food, terms.service_is_taxed, owed.food(contract, event))
+    and levies(billed.food, terms.food, terms.service_is_taxed, food)
     and levies(billed.rooms, terms.rooms, terms.service_is_taxed, owed.rooms(contract, event))
 }
 
@@ -225,7 +232,7 @@ fn work_out(contract: Contract, event: Event) -> Bill {
   charges = money.add(money.add(contract.hall, food), bedrooms.charge)
   subtotal = money.add(charges, spending.shortfall)
 
-  tab = FoodTab { surcharges: contract.surcharges, sum: food, shortfall: spending.shortfall }
+  tab = FoodTab.new(contract.surcharges, food, spending.shortfall)
   billed = contract.surcharges.on(contract.hall, tab.sum, bedrooms.charge)
 
   Bill {

@@ -35,6 +35,15 @@ internal fn Contract.room_guarantee(self, block: Block) -> Guarantee {
   Guarantee { booked: block.booked, price: block.price, deadlines: @room_deadlines }
 }
 
+// Giving up a room could then raise the bill, by moving its price into a shortfall that has the
+// food's rates.
+internal fn Contract.has_surcharge_conflict(self) -> Bool {
+  @surcharges.on_spending_shortfall
+    and not @nights.is_empty()
+    and @minimum.amount > 0
+    and @minimum.counts_rooms
+}
+
 internal fn Event.meal_usage(self) -> Usage {
   Usage { reductions: @guest_reductions, used: @attended }
 }

@@ -32,7 +32,7 @@ type Treats = List<Treat> where it.size <= 4
 type Thousandths = Int where 0 <= it <= 100_000
 type Levy = nothing | whole(Percent) | fine(Thousandths)
 data Group { service: Levy, tax: Levy }
-data Terms { hall: Group, food: Group, rooms: Group, service_is_taxed: Bool }
+data Terms { hall: Group, food: Group, rooms: Group, service_is_taxed: Bool, wants_shortfall: Bool }
 
 data Party {
   hall: Cents,
@@ -157,6 +157,15 @@ fn Levy.words(self) -> Text {
   "{digits}%"
 }
 
+fn Party.rooms_meet(self, minimum: Int) -> Bool {
+  @counts_rooms and minimum > 0 and @stays.size > 0
+}
+
+// Where the setting would be refused, the party does without it, so that it still has a bill.
+fn Party.surcharges_shortfall(self, minimum: Int) -> Bool {
+  @terms is some(terms) and terms.wants_shortfall and not @rooms_meet(minimum)
+}
+
 // All six surcharges, or none if the contract has no terms: each one's words, and its cents.
 fn model_surcharges(party: Party, minimum: Int) -> List<(Text, Int)> {
   terms = party.terms else return []
@@ -165,7 +174,9 @@ fn model_surcharges(party: Party, minimum: Int) -> List<(Text, Int)> {
   })
 
   // Whatever was charged that isn't the hall or a room is food.
-  food = model_spending(party, minimum).0 - party.hall - rooms
+  (paid, missing) = model_spending(party, minimum)
+  var food = paid - party.hall - rooms
+  if party.surcharges_shortfall(minimum) and missing > 0 { food += missing }
 
   var listed = List<(Text, Int)>()
   for (name, group, sum) in [
@@ -330,6 +341,11 @@ fn rates_of(group: Group) -> Rates {
 }
 
 fn bill_of(party: Party, is_combined: Bool, first_night: Int = 20) -> banquet.Bill {
+  (contract, event) = booking_of(party, is_combined, first_night)
+  banquet.price(contract, event)
+}
+
+fn booking_of(party: Party, is_combined: Bool, first_night: Int = 20) -> (Contract, Event) {
   var contract = Contract {
     hall: Amount.units(party.hall),
     meals: Guarantee {
@@ -351,6 +367,7 @@ fn bill_of(party: Party, is_combined: Bool, first_night: Int = 20) -> banquet.Bi
       food: rates_of(terms.food),
       rooms: rates_of(terms.rooms),
       service_is_taxed: terms.service_is_taxed,
+      on_spending_shortfall: party.surcharges_shortfall(party.minimum()),
     }
   }
 
@@ -385,7 +402,7 @@ fn bill_of(party: Party, is_combined: Bool, first_night: Int = 20) -> banquet.Bi
     if treat.is_ordered { event.upgrades.add("{i}") }
   }
 
-  banquet.price(contract, event)
+  (contract, event)
 }
 
 test "the total and the offers agree with the model" (party: Party) {
@@ -419,6 +436,17 @@ test "a party is refused just when it drops a room after its night" (
   if not late_nights.is_empty() {
     expect bill_of(party, is_combined: false, first_night) fails :reduction_after_night(night)
       and late_nights.has(night)
+  }
+}
+
+test "a surcharged shortfall is refused just when rooms count toward a minimum" (party: Party) {
+  (contract, event) = booking_of(party, is_combined: false)
+  surcharges = Surcharges { ..contract.surcharges, on_spending_shortfall: true }
+  insisting = Contract { ..contract, surcharges }
+  if party.rooms_meet(party.minimum()) {
+    expect banquet.price(insisting, event) fails :surcharged_shortfall_with_rooms
+  } else {
+    expect banquet.price(insisting, event).subtotal.units == model_subtotal(party, party.minimum())
   }
 }
 

@@ -50,6 +50,14 @@ pub spec fn subtotal(contract: Contract, event: Event) -> Int {
   charges + spending_shortfall(contract, event)
 }
 
+// The sum that the food's rates apply to, if `more_food` were spent on food as well.
+pub spec fn food_group(contract: Contract, event: Event, more_food: Int) -> Int {
+  shortfall = max(spending_shortfall(contract, event) - more_food, 0)
+  food(contract, event)
+    + more_food
+    + if contract.surcharges.on_spending_shortfall { shortfall } else { 0 }
+}
+
 pub spec fn total(contract: Contract, event: Event) -> Int {
   total_with(contract, event, more_food: 0)
 }
@@ -57,14 +65,14 @@ pub spec fn total(contract: Contract, event: Event) -> Int {
 // The total if `more_food` were spent on food as well.
 pub spec fn total_with(contract: Contract, event: Event, more_food: Int) -> Int {
   terms = contract.surcharges
-  all_food = food(contract, event) + more_food
   shortfall = max(spending_shortfall(contract, event) - more_food, 0)
   contract.hall.units
-    + all_food
+    + food(contract, event)
+    + more_food
     + rooms(contract, event)
     + shortfall
     + surcharge_on(terms.hall, terms.service_is_taxed, contract.hall.units)
-    + surcharge_on(terms.food, terms.service_is_taxed, all_food)
+    + surcharge_on(terms.food, terms.service_is_taxed, food_group(contract, event, more_food))
     + surcharge_on(terms.rooms, terms.service_is_taxed, rooms(contract, event))
 }
 
@@ -72,6 +80,14 @@ pub spec fn total_with(contract: Contract, event: Event, more_food: Int) -> Int 
 pub spec fn extra(contract: Contract, event: Event, name: Str) -> Int {
   cost = upgrade_cost(contract.upgrades, name, billed_meals(contract, event))
   total_with(contract, event, cost) - total(contract, event)
+}
+
+// The shortfall may carry surcharges only where no room can change it.
+pub spec fn is_sound(contract: Contract) -> Bool {
+  not contract.surcharges.on_spending_shortfall
+    or contract.nights.size == 0
+    or contract.minimum.amount.units == 0
+    or not contract.minimum.counts_rooms
 }
 
 // The event could have happened under this contract.

@@ -11,6 +11,7 @@ pub data Surcharges {
   food: Rates = Rates {},
   rooms: Rates = Rates {},
   service_is_taxed: Bool = true,
+  on_spending_shortfall: Bool = false,  // If it's true, the shortfall is in the food group.
 }
 
 // One group's surcharges. `service` is its rate of `sum`, and `tax` is its rate of `taxed`.
@@ -85,10 +86,17 @@ fn percent_of(rate: Rate, cents: i128) -> i128 {
 // group's, and `shortfall` is the spending shortfall.
 pub data FoodTab { surcharges: Surcharges, sum: Money, shortfall: Money }
 
+pub fn FoodTab.new(surcharges: Surcharges, food: Money, shortfall: Money) -> FoodTab {
+  sum = if surcharges.on_spending_shortfall { money.add(food, shortfall) } else { food }
+  FoodTab { surcharges, sum, shortfall }
+}
+
 pub spec fn rise_cents(tab: FoodTab, cost: Int) -> Int {
   terms = tab.surcharges
-  max(cost - tab.shortfall.units, 0)
-    + surcharge_on(terms.food, terms.service_is_taxed, tab.sum.units + cost)
+  unmet = max(cost - tab.shortfall.units, 0)
+  added = if terms.on_spending_shortfall { unmet } else { cost }
+  unmet
+    + surcharge_on(terms.food, terms.service_is_taxed, tab.sum.units + added)
     - surcharge_on(terms.food, terms.service_is_taxed, tab.sum.units)
 }
 
@@ -99,9 +107,12 @@ pub fn FoodTab.rise(self, cost: Money) -> Money {
 
   unmet = money.gap(@shortfall, cost)
 
+  // What replaces a surcharged shortfall is in the group's sum already.
+  added = if @surcharges.on_spending_shortfall { unmet } else { cost }
+
   // The group is rounded as a whole, so surcharging the cost by itself could be a cent or two out.
   before = @surcharges.on_food(@sum.units)
-  after = @surcharges.on_food(i128(@sum.units) + cost.units)
+  after = @surcharges.on_food(i128(@sum.units) + added.units)
   money.from_cents(after - before + unmet.units)
 }
 

@@ -123,7 +123,7 @@ test "each upgrade that's ordered is billed under its own name" {
 
 test "an upgrade is free up to the last cent that's owed anyway" {
   menu: Menu = Map.of_pairs([("wine", Upgrade.per_meal(2.50)), ("cake", Upgrade.flat(100.01))])
-  tab = FoodTab { surcharges: Surcharges {}, sum: 0, shortfall: 100 }
+  tab = FoodTab.new(Surcharges {}, food: 0, shortfall: 100)
   expect offers(menu, Set(), 40, tab).map(offer => offer.is_free()) == [true, false]
   expect offers(menu, Set.of(["wine"]), 40, tab)
     == [Offer { name: "cake", cost: 100.01, extra: 0.01 }]

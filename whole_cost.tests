@@ -99,6 +99,37 @@ test "a resale credit carries no surcharge" {
   expect bill.surcharges == price(contract(), event()).surcharges and bill.total == 8434.60
 }
 
+fn surcharging_shortfall(minimum: Minimum = contract().minimum) -> Contract {
+  surcharges = Surcharges { ..contract().surcharges, on_spending_shortfall: true }
+  Contract { ..contract(), minimum, surcharges }
+}
+
+fn extras_of(bill: Bill) -> List<Money> { bill.offers.map(offer => offer.extra) }
+
+test "a surcharged shortfall is in the food group, so an upgrade within it is still free" {
+  bill = price(surcharging_shortfall(), event())
+  expect printed(bill).has("Service on food 22% of 5,000.00 1,100.00")
+  expect bill.surcharges.food.tax == 541.38 and bill.total == 8762.88
+  expect extras_of(bill) == [0, 159.39] and printed(bill).has("toast 600.00 nothing")
+
+  upgraded = price(surcharging_shortfall(), with_toast())
+  expect upgraded.total == 8762.88 and extras_of(upgraded) == [956.35]
+}
+
+test "the shortfall can't be surcharged while rooms count toward the minimum, whatever the rates" {
+  var refused = surcharging_shortfall(Minimum { amount: each(7000, 0.01) })
+  refused.surcharges.food = each(refused.surcharges.food, Rates {})
+  expect price(refused, event()) fails :surcharged_shortfall_with_rooms
+}
+
+test "it can be if there's no night or no minimum" {
+  no_night = Contract { ..surcharging_shortfall(Minimum { amount: 7000 }), nights: Map() }
+  bill = price(no_night, Event { ..event(), nights: Map() })
+  expect bill.spending.shortfall == 2000 and bill.total == 9058.40 and extras_of(bill) == [0, 0]
+
+  expect price(surcharging_shortfall(Minimum { amount: 0 }), event()).total == 7434.60
+}
+
 test "a group is rounded once, and not night by night" {
   var two_nights = Contract { ..bare(), surcharges: Surcharges { rooms: Rates { tax: 5 } } }
   var stay = Event { attended: 0 }

@@ -157,6 +157,39 @@ test "an event that can't be priced is refused, with the reason" with scenarios 
   })
 }
 
+// Puts `surcharges` into the sample contract, in front of its minimum.
+fn with_surcharges(surcharges: Str) -> Text { "\"surcharges\": {surcharges}, \"minimum\"" }
+
+test "every part of the surcharges is optional, and a rate may be 0 or 100" with scenarios {
+  with_tool(() => {
+    for (surcharges, total) in [
+      (`{}`, 1_242_400),
+      (`{"hall": {}, "food": {"service": 0, "tax": 0}}`, 1_242_400),
+      (`{"hall": {"service": 100, "tax": 100}}`, 1_692_400),
+      (`{"hall": {"service": 100, "tax": 100}, "service_is_taxed": false}`, 1_542_400),
+    ] {
+      write_file("contract", sample_contract.replace(`"minimum"`, with_surcharges(surcharges)))
+      bill = json.decode_strict<banquet.Bill>(run_command("--json contract event").stdout)
+      expect bill.total.units == total
+    }
+  })
+}
+
+test "surcharges that can't be applied are refused, with the reason" with scenarios {
+  with_tool(() => {
+    expect refusal(`"minimum"`, with_surcharges(`{"hall": {"tax": 100.001}}`))
+      == `contract: "surcharges.hall.tax": must be 0 to 100`
+    expect refusal(`"minimum"`, with_surcharges(`{"food": {"service": -1}}`))
+      == `contract: "surcharges.food.service": must be 0 to 100`
+    expect refusal(`"minimum"`, with_surcharges(`{"rooms": {"tax": 8.8755}}`))
+      == `contract: "surcharges.rooms.tax": must have at most 3 digits after the point`
+    expect refusal(`"minimum"`, with_surcharges(`{"bar": {"tax": 5}}`))
+      == `contract: "surcharges": line 16: the name at column 18 isn't allowed here`
+    expect refusal(`"minimum"`, with_surcharges(`{"on_spending_shortfall": true}`))
+      == `the spending shortfall can't carry surcharges while rooms count toward the minimum`
+  })
+}
+
 test "a missing file or operand exits with 2" with scenarios {
   with_tool(() => {
     expect run_command("contract x")
