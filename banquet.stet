@@ -8,6 +8,7 @@ import ./booking
 import ./guarantees { ResoldTooMany, settle, settles }
 import ./money { TooLarge }
 import ./owed
+import ./payments { Balance, paid_cents }
 import ./reductions { ReducedBelowZero }
 import ./surcharges { FoodTab, levies }
 import ./upgrades { NotOnMenu, bills_order, upgrade_cost }
@@ -22,6 +23,7 @@ pub type Settlement = guarantees.Settlement
 pub type Usage = guarantees.Usage
 pub type Amount = money.Amount
 pub type Money = money.Money
+pub type Payment = payments.Payment
 pub type Allowance = reductions.Allowance
 pub type Count = reductions.Count
 pub type Deadline = reductions.Deadline
@@ -49,6 +51,10 @@ pub data Bill is Json {
   subtotal: Money,  // before surcharges
   surcharges: BilledSurcharges,
   total: Money,
+  payments: List<Payment>,  // by date, with ties in the event's order
+  paid: Money,
+  due: Money,
+  refund: Money,
   offers: List<Offer>,  // each upgrade that wasn't ordered
 }
 
@@ -145,6 +151,14 @@ pub fn price(contract: Contract, event: Event) -> Bill fails Refusal {
     }
   }
 
+  // Every payment is listed and counted, and the family never both owes and gets a refund.
+  claim if succeeds { is_permutation(result.payments, event.payments) }
+  claim if succeeds { result.paid.units == paid_cents(event.payments) }
+  claim if succeeds {
+    result.paid.units + result.due.units - result.refund.units == result.total.units
+      and (result.due == 0 or result.refund == 0)
+  }
+
   // The venue gets its minimum, from the family or from those who took its rooms. Surcharges
   // are on top of that.
   claim if succeeds {
@@ -234,6 +248,8 @@ fn work_out(contract: Contract, event: Event) -> Bill {
 
   tab = FoodTab.new(contract.surcharges, food, spending.shortfall)
   billed = contract.surcharges.on(contract.hall, tab.sum, bedrooms.charge)
+  total = money.add(subtotal, billed.charge())
+  Balance { paid, due, refund } = payments.balance(total, event.payments)
 
   Bill {
     hall: contract.hall,
@@ -244,7 +260,11 @@ fn work_out(contract: Contract, event: Event) -> Bill {
     spending,
     subtotal,
     surcharges: billed,
-    total: money.add(subtotal, billed.charge()),
+    total,
+    payments: payments.by_date(event.payments),
+    paid,
+    due,
+    refund,
     offers: upgrades.offers(contract.upgrades, event.upgrades, billed_meals, tab),
   }
 }

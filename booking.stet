@@ -3,6 +3,7 @@ import json { Json }
 import time { Date }
 import ./guarantees { Guarantee, Usage }
 import ./money { Money }
+import ./payments { Payment }
 import ./reductions { Count, Deadlines, Reduction }
 import ./surcharges { Surcharges }
 import ./upgrades { Menu }
@@ -29,6 +30,7 @@ pub data Event is Json {
   nights: Map<Date, Usage> = Map(),
   upgrades: Set<Text> = Set(),  // the names of those that were ordered
   extras: Money = 0,            // other food and drink, such as the bar
+  payments: List<Payment> = [],
 }
 
 internal fn Contract.room_guarantee(self, block: Block) -> Guarantee {

@@ -5,6 +5,7 @@ import ./banquet
 import ./booking { Block, Contract, Event, Minimum }
 import ./guarantees { Guarantee, Usage }
 import ./money { Amount }
+import ./payments { Payment }
 import ./reductions { Allowance, Deadline, Deadlines, Percent, Reduction }
 import ./samples { fewer_on, march }
 import ./statement
@@ -34,6 +35,8 @@ type Levy = nothing | whole(Percent) | fine(Thousandths)
 data Group { service: Levy, tax: Levy }
 data Terms { hall: Group, food: Group, rooms: Group, service_is_taxed: Bool, wants_shortfall: Bool }
 
+data Deposit { day: Day, cents: Cents }
+
 data Party {
   hall: Cents,
   extras: Cents,
@@ -48,6 +51,9 @@ data Party {
   counts_hall: Bool,
   counts_rooms: Bool,
   terms: Terms?,
+  deposits: List<Deposit>,
+  // If it's given, a last payment is made that leaves this much to pay.
+  cents_unpaid: Near?,
 }
 
 fn Line.booked(self) -> Int { @kept + @drop_days.size }
@@ -211,6 +217,17 @@ fn model_extra(party: Party, i: Int) -> Int {
   model_total(upgraded, party.minimum()) - model_total(party, party.minimum())
 }
 
+// Each payment's day and cents, in the order that they're entered.
+fn Party.payments(self) -> List<(Int, Int)> {
+  var made = @deposits.map(deposit => (Int(deposit.day), Int(deposit.cents)))
+  if @cents_unpaid is some(unpaid) {
+    left = model_total(self, @minimum()) - @deposits.sum(deposit => deposit.cents)
+    made.push((3, max(left - unpaid, 0)))
+  }
+
+  made
+}
+
 fn dollars(cents: Int) -> Text { "{(cents / 100).with_commas()}.{(cents % 100).zero_pad(2)}" }
 
 fn times(count: Int, cents: Int) -> Text { "{count} x {dollars(cents)} {dollars(count * cents)}" }
@@ -222,7 +239,8 @@ fn model_cost(party: Party, treat: Treat) -> Int {
 
 // The lines that should be printed, with single spaces between their words.
 fn model_statement(party: Party) -> List<Text> {
-  var lines = model_charges(party) + model_account("Meals", party.meals, party.meal_calendar, 0)
+  var lines = model_charges(party) + model_payments(party)
+  lines += model_account("Meals", party.meals, party.meal_calendar, 0)
   for i, stay in party.stays {
     lines += model_account(
       "Rooms on 2027-03-{20 + i}",
@@ -265,6 +283,24 @@ fn model_charges(party: Party) -> List<Text> {
   }
 
   lines.push("Total {dollars(model_total(party, party.minimum()))}")
+  lines
+}
+
+fn model_payments(party: Party) -> List<Text> {
+  made = party.payments()
+  if made.is_empty() { return [] }
+  var lines: List<Text> = ["", "Payments"], paid = 0
+  for day in 1..=6 {
+    for (paid_on, cents) in made {
+      if paid_on != day { continue }
+      lines.push("2027-03-0{day} {dollars(cents)}")
+      paid += cents
+    }
+  }
+
+  left = model_total(party, party.minimum()) - paid
+  lines.push("Paid {dollars(paid)}")
+  lines.push(if left < 0 { "Refund due {dollars(-left)}" } else { "Still to pay {dollars(left)}" })
   lines
 }
 
@@ -375,6 +411,8 @@ fn booking_of(party: Party, is_combined: Bool, first_night: Int = 20) -> (Contra
     guest_reductions: reductions_of(party.meals, is_combined),
     attended: party.meals.used,
     extras: Amount.units(party.extras),
+    payments: party.payments()
+      .map(((day, cents)) => Payment { date: march(day), amount: Amount.units(cents) }),
   }
 
   for i, stay in party.stays {

@@ -2,6 +2,7 @@
 import time { Date }
 import ./booking { Block, Contract, Event }
 import ./guarantees { Guarantee, Usage, billed_count, is_possible }
+import ./payments { paid_cents }
 import ./surcharges { surcharge_on }
 import ./upgrades { order_cost, upgrade_cost }
 
@@ -111,6 +112,7 @@ pub spec fn night_fits(contract: Contract, event: Event, date: Date, block: Bloc
 // Every amount fits in an Int of cents.
 pub spec fn is_countable(contract: Contract, event: Event) -> Bool {
   total(contract, event) + resale(contract, event) <= Int.max_value()
+    and paid_cents(event.payments) <= Int.max_value()
     and every name, _ in contract.upgrades {
       upgrade_cost(contract.upgrades, name, billed_meals(contract, event)) <= Int.max_value()
         and (event.upgrades.has(name) or extra(contract, event, name) <= Int.max_value())

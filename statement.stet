@@ -17,7 +17,9 @@ data Line { label: Text, detail: Text = "", amount: Money }
 fn Line.row(self) -> Row { [@label, @detail, shown(@amount)] }
 
 pub fn render(bill: Bill) -> Text {
-  var sections: List<Text> = [charges(bill), guarantee("Meals", bill.meals)]
+  var sections: List<Text> = [charges(bill)]
+  if not bill.payments.is_empty() { sections.push(payments(bill)) }
+  sections.push(guarantee("Meals", bill.meals))
   for night in bill.nights {
     sections.push(guarantee("Rooms on {night.date}", night.rooms))
   }
@@ -139,6 +141,22 @@ spec fn sum_of(listed: [Line]) -> Int { listed.sum(line => line.amount.units) }
 // Nothing is charged for a shortfall unless there is one.
 spec fn is_tidy(settlement: Settlement) -> Bool {
   settlement.short > 0 or settlement.shortfall_charge == 0
+}
+
+fn payments(bill: Bill) -> Text {
+  var listed =
+    bill.payments.map(payment => Line { label: "{payment.date}", amount: payment.amount })
+  listed += [Line { label: "Paid", amount: bill.paid }, closing_line(bill)]
+  rows: List<Row> = listed.map(line => [line.label, shown(line.amount)])
+  section("Payments", unicode.format_table(rows, [:left, :right]))
+}
+
+fn closing_line(bill: Bill) -> Line {
+  if bill.refund > 0 {
+    Line { label: "Refund due", amount: bill.refund }
+  } else {
+    Line { label: "Still to pay", amount: bill.due }
+  }
 }
 
 // Shows how the booking came down to the shortfall, a deadline at a time.

@@ -1,8 +1,10 @@
-// How surcharges reach the total, the offers and the printed bill.
+// How surcharges and payments reach the total, the offers and the printed bill.
+import time { Date }
 import ./banquet { Bill, price }
 import ./booking { Block, Contract, Event, Minimum }
 import ./guarantees { Guarantee, Usage }
 import ./money { Amount, Money }
+import ./payments { Payment }
 import ./reductions { Deadline, Reduction }
 import ./samples { june, may }
 import ./statement
@@ -57,6 +59,8 @@ fn surcharge_lines(bill: Bill) -> List<Text> { printed(bill).filter(line => line
 test "each group has its own surcharges, and the spending shortfall has none" {
   bill = price(contract(), event())
   expect bill.spending.shortfall == 1000 and bill.subtotal == 6900 and bill.total == 8434.60
+  expect bill.paid == 0 and bill.due == 8434.60 and bill.refund == 0
+  expect not printed(bill).has("Payments")
   expect statement.render(bill).starts_with("""
     Bill
       Hall                                              1,000.00
@@ -171,4 +175,60 @@ test "an offer is quoted if what it adds fits, though the total with it wouldn't
   upgrades: Menu = Map.of_pairs([("moon", Upgrade.flat(largest()))])
   bill = price(Contract { ..bare(), upgrades }, Event { attended: 0, extras: largest() })
   expect bill.total == largest() and bill.offers[0].extra == largest()
+}
+
+fn deposits() -> List<Payment> {
+  january = Date.of(2027, 1, 15) else panic("that's a date")
+  [Payment { date: may(20), amount: 3000 }, Payment { date: january, amount: 2000 }]
+}
+
+fn after_paying(payments: List<Payment>) -> Bill {
+  price(contract(), Event { ..event(), payments })
+}
+
+test "payments are listed by date after the total, and change neither it nor the offers" {
+  bill = after_paying(deposits())
+  expect bill.paid == 5000 and bill.due == 3434.60 and bill.refund == 0
+  expect bill.total == 8434.60 and bill.offers == price(contract(), event()).offers
+  expect statement.render(bill).contains("""
+      Total                                             8,434.60
+
+    Payments
+      2027-01-15    2,000.00
+      2027-05-20    3,000.00
+      Paid          5,000.00
+      Still to pay  3,434.60
+
+    Meals
+    """)
+}
+
+test "a bill that's paid to the cent has 0.00 still to pay" {
+  bill = after_paying(deposits() + [Payment { date: june(20), amount: 3434.60 }])
+  expect bill.due == 0 and bill.refund == 0 and printed(bill).has("Still to pay 0.00")
+  expect not statement.render(bill).contains("Refund due")
+}
+
+test "what's overpaid is refunded" {
+  bill = after_paying(deposits() + [Payment { date: june(20), amount: 4000 }])
+  expect bill.due == 0 and bill.refund == 565.40 and printed(bill).has("Refund due 565.40")
+  expect not statement.render(bill).contains("Still to pay")
+
+  expect printed(after_paying([Payment { date: june(20), amount: 8434.61 }])).has("Refund due 0.01")
+}
+
+test "payments on one date keep the event's order, and identical ones both count" {
+  amounts: List<Money> = [5, 1, 5, 0, 3]
+  bill = after_paying(amounts.map(amount => Payment { date: may(1), amount }))
+  expect bill.payments.map(payment => payment.amount) == amounts and bill.paid == 14
+}
+
+test "a payment of nothing still has its section" {
+  expect printed(after_paying([Payment { date: may(1), amount: 0 }])).has("Paid 0.00")
+}
+
+test "payments that are too large together are refused" {
+  most = Payment { date: may(1), amount: largest() }
+  expect after_paying([most]).refund == largest() - 8434.60
+  expect after_paying([most, Payment { date: may(1), amount: 0.01 }]) fails :too_large
 }

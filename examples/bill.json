@@ -118,6 +118,10 @@
     }
   },
   "total": 12424.00,
+  "payments": [],
+  "paid": 0.00,
+  "due": 12424.00,
+  "refund": 0.00,
   "offers": [
     {
       "name": "champagne toast",

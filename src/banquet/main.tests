@@ -190,6 +190,17 @@ test "surcharges that can't be applied are refused, with the reason" with scenar
   })
 }
 
+test "a payment needs a date, and an amount that isn't negative" with scenarios {
+  with_tool(() => {
+    expect refusal(`"extras"`, `"payments": [{"date": "2027-01-15", "amount": -1}], "extras"`)
+      == `event: "payments[0].amount": can't be negative`
+    expect refusal(`"extras"`, `"payments": [{"amount": 1}], "extras"`)
+      == `event: "payments[0].date": is needed`
+    expect refusal(`"extras"`, `"payments": [{"date": "2027-01-15"}], "extras"`)
+      == `event: "payments[0].amount": is needed`
+  })
+}
+
 test "a missing file or operand exits with 2" with scenarios {
   with_tool(() => {
     expect run_command("contract x")
