@@ -12,7 +12,9 @@ stet add "$library" family/banquet
 
 cat > src/caller.stet <<'END'
 import time { Date }
-import family/banquet { Block, Contract, Event, Guarantee, Minimum, Upgrade, Usage }
+import family/banquet {
+  Block, Contract, Event, Guarantee, Minimum, Payment, Rates, Surcharges, Upgrade, Usage,
+}
 import family/banquet/statement
 
 test "another project can price a banquet, print its bill and tell why it was refused" {
@@ -31,6 +33,10 @@ test "another project can price a banquet, print its bill and tell why it was re
   expect bill.offers[0].is_free()
   expect statement.render(bill).contains("450.00")
   expect banquet.price(contract, Event { attended: 7 }) fails :night_not_reported(_)
+
+  taxed = Contract { ..contract, surcharges: Surcharges { hall: Rates { tax: 8.875 } } }
+  paid = banquet.price(taxed, Event { ..event, payments: [Payment { date: night, amount: 400 }] })
+  expect paid.subtotal == 450 and paid.surcharges.hall.tax == 8.88 and paid.due == 58.88
 }
 END
 

@@ -31,9 +31,15 @@ event = {
 }
 scratch = tempfile.TemporaryDirectory()
 os.chdir(scratch.name)
-for name, value in [("contract", contract), ("event", event)]:
-    with open(name, "w") as file:
-        json.dump(value, file)
+
+
+def write_files():
+    for name, value in [("contract", contract), ("event", event)]:
+        with open(name, "w") as file:
+            json.dump(value, file)
+
+
+write_files()
 
 # The deadlines release 100 meals, and 100 rooms on each night.
 total = 1000 + (2_000_000 - 100) * 50 + 1000 * (500 - 100 - 40) * 100 + 50_000
@@ -53,3 +59,23 @@ assert [" ".join(words[1:-1]) for words in charges if words[0] == "Upgrade:"] ==
 
 offers = [line.split() for line in lines[lines.index("Upgrades, each by itself") + 2 :]]
 assert offers == [["dish", str(n), "1.00", "1.00"] for n in range(50_000, 100_000)]
+
+# The same party, with surcharges and very many payments, most of which share their dates.
+contract["surcharges"] = {"food": {"service": 20, "tax": 10}, "rooms": {"tax": 12.5}}
+event["payments"] = [{"date": day(n * 7 % 365), "amount": n} for n in range(200_000)]
+write_files()
+total += ((2_000_000 - 100) * 50 + 50_000) * 32 // 100 + 1000 * 360 * 100 // 8
+paid = sum(range(200_000))
+
+bill = json.loads(subprocess.check_output(command + ["--json"]), parse_float=decimal.Decimal)
+assert [bill[name] for name in ["total", "paid", "due", "refund"]] == [total, paid, 0, paid - total]
+assert {str(offer["extra"]) for offer in bill["offers"]} == {"1.32"}
+
+section = subprocess.check_output(command, text=True).split("\n\n")[1].splitlines()
+by_date = sorted(event["payments"], key=lambda payment: payment["date"])
+assert [line.split() for line in section] == [
+    ["Payments"],
+    *([payment["date"], f"{payment['amount']:,}.00"] for payment in by_date),
+    ["Paid", f"{paid:,}.00"],
+    ["Refund", "due", f"{paid - total:,}.00"],
+]

@@ -5,6 +5,9 @@ const sample_contract: Str = embed "../../examples/contract.json"
 const sample_event: Str = embed "../../examples/event.json"
 const sample_bill: Str = embed "../../examples/bill.txt"
 const sample_json_bill: Str = embed "../../examples/bill.json"
+const whole_cost_contract: Str = embed "../../examples/whole-cost/contract.json"
+const whole_cost_event: Str = embed "../../examples/whole-cost/event.json"
+const whole_cost_bill: Str = embed "../../examples/whole-cost/bill.txt"
 
 // Runs a test's commands on a machine that has the samples, as the files "contract" and "event".
 fn with_tool(scene: fn()) {
@@ -24,6 +27,19 @@ fn refusal(right: Str, wrong: Str) -> Text {
 test "the bill is printed for people to read" with scenarios {
   with_tool(() => {
     expect run_command("contract event") == CommandResult { stdout: sample_bill }
+  })
+}
+
+test "a bill with surcharges and payments is printed, as text and as JSON" with scenarios {
+  with_tool(() => {
+    write_file("contract", whole_cost_contract)
+    write_file("event", whole_cost_event)
+    expect run_command("contract event") == CommandResult { stdout: whole_cost_bill }
+
+    bill = json.decode_strict<banquet.Bill>(run_command("--json contract event").stdout)
+    expect bill.subtotal == 12_424 and bill.total == 15_353.84 and bill.offers[2].extra == 91.92
+    expect bill.surcharges.food.service == 1568.03 and bill.surcharges.food.tax == 771.72
+    expect bill.paid == 5000 and bill.due == 10_353.84 and bill.refund == 0
   })
 }
 
