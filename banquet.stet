@@ -227,6 +227,11 @@ internal spec fn charged(settlement: Settlement) -> Int {
 }
 
 fn work_out(contract: Contract, event: Event) -> Bill {
+  claim if fails TooLarge(_) { not owed.is_countable(contract, event) }
+  claim if fails Refusal(refusal) {
+    is_true_reason(refusal, contract, event) and not owed.fits(contract, event)
+  }
+
   meals = settle(contract.meals, event.meal_usage()) catch e {
     match e {
       ReducedBelowZero(_) => fail Refusal.too_many_guests_dropped
@@ -244,11 +249,22 @@ fn work_out(contract: Contract, event: Event) -> Bill {
   bedrooms = settle_nights(contract, event)
   spending = check_minimum(contract.minimum, contract.hall, food, bedrooms)
   charges = money.add(money.add(contract.hall, food), bedrooms.charge)
+  prove food.units == owed.food(contract, event)
+  prove spending.shortfall.units == owed.spending_shortfall(contract, event)
+  prove owed.subtotal(contract, event) <= owed.total(contract, event)
   subtotal = money.add(charges, spending.shortfall)
+  prove subtotal.units == owed.subtotal(contract, event)
 
   tab = FoodTab.new(contract.surcharges, food, spending.shortfall)
+  prove tab.sum.units == owed.food_group(contract, event, more_food: 0)
   billed = contract.surcharges.on(contract.hall, tab.sum, bedrooms.charge)
+  prove subtotal.units + surcharged(billed) == owed.total(contract, event)
   total = money.add(subtotal, billed.charge())
+  prove every name, _ in contract.upgrades {
+    surcharges.rise_cents(tab, upgrade_cost(contract.upgrades, name, billed_meals))
+      == owed.extra(contract, event, name)
+  }
+
   Balance { paid, due, refund } = payments.balance(total, event.payments)
 
   Bill {

@@ -5,7 +5,8 @@ import ./banquet { price }
 import ./booking { Block, Contract, Event }
 import ./guarantees { Usage }
 import ./owed
-import ./reductions { Count, Deadline, Reduction, reported_by }
+import ./reductions { Count, Deadline, Reduction, released_by, reported_by }
+import ./surcharges { less_carries_no_more }
 import ./upgrades { Offer }
 
 // If an uneaten meal were charged again as a spending shortfall, a no-show would raise the bill.
@@ -20,6 +21,7 @@ pub proof fn an_empty_chair_never_costs_more(contract: Contract, event: Event, a
   // No more meals are billed, so the food costs no more.
   spec smaller = Event { ..event, attended }
   prove owed.food(contract, smaller) <= owed.food(contract, event)
+  smaller_charges_cost_no_more(contract, smaller, event)
 }
 
 // The same goes for a room that's left empty, and a resale can only help.
@@ -45,6 +47,8 @@ pub proof fn an_empty_room_never_costs_more(contract: Contract, fuller: Event, e
 
   prove owed.rooms(contract, emptier) <= owed.rooms(contract, fuller)
   prove owed.resale(contract, emptier) >= owed.resale(contract, fuller)
+
+  smaller_charges_cost_no_more(contract, emptier, fuller)
 }
 
 // Every shortfall is just what it would be if the family had slept in the resold rooms itself, as
@@ -120,6 +124,14 @@ pub proof fn no_room_is_released_after_its_night(contract: Contract, event: Even
         and night.rooms.released <= reported_by(usage.reductions, night.date)
     }
   }
+
+  // Where no reduction is after the night, all that a deadline saw had been reported by then.
+  prove every date, block in contract.nights {
+    if owed.night_fits(contract, event, date, block) and event.nights.get(date) is some(usage) {
+      released_by(block.booked, contract.room_deadlines, usage.reductions)
+        <= reported_by(usage.reductions, date)
+    }
+  }
 }
 
 // Telling the venue earlier, or telling it of more, never raises the bill. Splitting a reduction
@@ -149,6 +161,32 @@ pub proof fn telling_the_venue_never_costs_more(contract: Contract, prompt: Even
   prove owed.food(contract, prompt) <= owed.food(contract, slow)
   prove owed.rooms(contract, prompt) <= owed.rooms(contract, slow)
   prove owed.resale(contract, prompt) == owed.resale(contract, slow)
+
+  smaller_charges_cost_no_more(contract, prompt, slow)
+}
+
+// A saving may come back as a spending shortfall, but never with more surcharges than it had.
+proof fn smaller_charges_cost_no_more(contract: Contract, less: Event, more: Event) {
+  require owed.food(contract, less) <= owed.food(contract, more)
+  require owed.rooms(contract, less) <= owed.rooms(contract, more)
+  require owed.resale(contract, less) >= owed.resale(contract, more)
+
+  claim if owed.is_sound(contract) { owed.total(contract, less) <= owed.total(contract, more) }
+
+  if not owed.is_sound(contract) { return }
+  terms = contract.surcharges
+  less_carries_no_more(
+    terms.rooms,
+    terms.service_is_taxed,
+    owed.rooms(contract, less),
+    owed.rooms(contract, more),
+  )
+  less_carries_no_more(
+    terms.food,
+    terms.service_is_taxed,
+    owed.food_group(contract, less, more_food: 0),
+    owed.food_group(contract, more, more_food: 0),
+  )
 }
 
 spec fn reports_as_much(more: [Reduction], less: [Reduction], deadlines: [Deadline]) -> Bool {

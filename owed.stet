@@ -60,6 +60,8 @@ pub spec fn food_group(contract: Contract, event: Event, more_food: Int) -> Int 
 }
 
 pub spec fn total(contract: Contract, event: Event) -> Int {
+  claim result >= subtotal(contract, event)
+
   total_with(contract, event, more_food: 0)
 }
 

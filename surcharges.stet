@@ -20,7 +20,13 @@ pub data Surcharge { rates: Rates, sum: Money, service: Money, taxed: Money, tax
 pub data BilledSurcharges { hall: Surcharge, food: Surcharge, rooms: Surcharge }
 
 // A rate's units are thousandths of a percent, so 100,000 of them make the whole.
-pub spec fn share(rate: Rate, cents: Int) -> Int { (cents * rate.units + 50_000) / 100_000 }
+pub spec fn share(rate: Rate, cents: Int) -> Int {
+  opaque
+
+  claim if cents >= 0 { 0 <= result <= cents }
+
+  (cents * rate.units + 50_000) / 100_000
+}
 
 pub spec fn taxed_cents(rates: Rates, service_is_taxed: Bool, cents: Int) -> Int {
   cents + if service_is_taxed { share(rates.service, cents) } else { 0 }
@@ -29,6 +35,26 @@ pub spec fn taxed_cents(rates: Rates, service_is_taxed: Bool, cents: Int) -> Int
 // The service and the tax together.
 pub spec fn surcharge_on(rates: Rates, service_is_taxed: Bool, cents: Int) -> Int {
   share(rates.service, cents) + share(rates.tax, taxed_cents(rates, service_is_taxed, cents))
+}
+
+// However the cents round, a smaller sum never carries more.
+pub proof fn less_carries_no_more(rates: Rates, service_is_taxed: Bool, less: Int, more: Int) {
+  require 0 <= less <= more
+
+  claim surcharge_on(rates, service_is_taxed, less) <= surcharge_on(rates, service_is_taxed, more)
+
+  share_grows(rates.service, less, more)
+  share_grows(
+    rates.tax,
+    taxed_cents(rates, service_is_taxed, less),
+    taxed_cents(rates, service_is_taxed, more),
+  )
+}
+
+proof fn share_grows(rate: Rate, less: Int, more: Int) {
+  require 0 <= less <= more
+
+  claim share(rate, less) <= share(rate, more)
 }
 
 // Every figure in the surcharge is the one that the rates call for on a group of `cents`.
@@ -76,6 +102,8 @@ fn in_cents(rates: Rates, service_is_taxed: Bool, sum: i128) -> (i128, i128, i12
 }
 
 fn percent_of(rate: Rate, cents: i128) -> i128 {
+  claim result == share(rate, cents)
+
   // It's the nearest cent, and half a cent goes up.
   claim if cents >= 0 { -50_000 < result * 100_000 - cents * rate.units <= 50_000 }
 
@@ -109,6 +137,13 @@ pub fn FoodTab.rise(self, cost: Money) -> Money {
 
   // What replaces a surcharged shortfall is in the group's sum already.
   added = if @surcharges.on_spending_shortfall { unmet } else { cost }
+
+  proof less_carries_no_more(
+    @surcharges.food,
+    @surcharges.service_is_taxed,
+    @sum.units,
+    @sum.units + added.units,
+  )
 
   // The group is rounded as a whole, so surcharging the cost by itself could be a cent or two out.
   before = @surcharges.on_food(@sum.units)
