@@ -116,6 +116,10 @@ pub fn price(contract: Contract, event: Event) -> Bill fails Refusal {
   claim if succeeds { levies_groups(result.surcharges, contract, event) }
   claim if succeeds { result.total.units == sum_of_lines(result) }
   claim if succeeds {
+    result.nights.sum(night => charged(night.rooms)) == owed.rooms(contract, event)
+  }
+
+  claim if succeeds {
     result.hall == contract.hall and result.extras == event.extras
   }
 
@@ -153,6 +157,10 @@ pub fn price(contract: Contract, event: Event) -> Bill fails Refusal {
 
   // Every payment is listed and counted, and the family never both owes and gets a refund.
   claim if succeeds { is_permutation(result.payments, event.payments) }
+  claim if succeeds {
+    every i in 1..result.payments.size { result.payments[i - 1].date <= result.payments[i].date }
+  }
+
   claim if succeeds { result.paid.units == paid_cents(event.payments) }
   claim if succeeds {
     result.paid.units + result.due.units - result.refund.units == result.total.units

@@ -102,7 +102,7 @@ pub proof fn the_venue_gets_its_minimum(contract: Contract, event: Event) {
   }
 }
 
-spec fn paid_by_others(event: Event, date: Date, block: Block) -> Int {
+pub spec fn paid_by_others(event: Event, date: Date, block: Block) -> Int {
   usage = event.nights.get(date) else return 0
   block.price.units * taken_by_others(block.booked, usage)
 }
@@ -205,6 +205,6 @@ pub proof fn an_offer_is_kept(contract: Contract, before: Event, offer: Offer, a
   }
 }
 
-spec fn differ_only_in_rooms(a: Event, b: Event) -> Bool {
+pub spec fn differ_only_in_rooms(a: Event, b: Event) -> Bool {
   identical(b, Event { ..a, nights: b.nights })
 }

@@ -159,6 +159,19 @@ fn closing_line(bill: Bill) -> Line {
   }
 }
 
+// The payments end with a refund just when the family overpaid, and always with the difference.
+pub proof fn the_closing_line_settles_up(contract: Contract, event: Event) {
+  claim if banquet.price(contract, event) returns bill {
+    line = closing_line(bill)
+    over = event.payments.sum(payment => payment.amount.units) - bill.total.units
+    if over > 0 {
+      line.label == "Refund due" and line.amount.units == over
+    } else {
+      line.label == "Still to pay" and line.amount.units == -over
+    }
+  }
+}
+
 // Shows how the booking came down to the shortfall, a deadline at a time.
 fn guarantee(title: Str, settlement: Settlement) -> Text {
   var body = "{settlement.booked} booked\n", earlier = 0

@@ -25,6 +25,9 @@ pub spec fn share(rate: Rate, cents: Int) -> Int {
 
   claim if cents >= 0 { 0 <= result <= cents }
 
+  // It's the nearest cent, and half a cent goes up.
+  claim if cents >= 0 { -50_000 < result * 100_000 - cents * rate.units <= 50_000 }
+
   (cents * rate.units + 50_000) / 100_000
 }
 
@@ -103,9 +106,6 @@ fn in_cents(rates: Rates, service_is_taxed: Bool, sum: i128) -> (i128, i128, i12
 
 fn percent_of(rate: Rate, cents: i128) -> i128 {
   claim result == share(rate, cents)
-
-  // It's the nearest cent, and half a cent goes up.
-  claim if cents >= 0 { -50_000 < result * 100_000 - cents * rate.units <= 50_000 }
 
   (cents * rate.units + 50_000) / 100_000
 }
