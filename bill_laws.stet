@@ -21,6 +21,8 @@ pub proof fn an_empty_chair_never_costs_more(contract: Contract, event: Event, a
   // No more meals are billed, so the food costs no more.
   spec smaller = Event { ..event, attended }
   prove owed.food(contract, smaller) <= owed.food(contract, event)
+
+  // The rooms are the same.
   smaller_charges_cost_no_more(contract, smaller, event)
 }
 
@@ -44,9 +46,6 @@ pub proof fn an_empty_room_never_costs_more(contract: Contract, fuller: Event, e
     owed.night_charge(contract, emptier, night.key, night.value)
       <= owed.night_charge(contract, fuller, night.key, night.value)
   }
-
-  prove owed.rooms(contract, emptier) <= owed.rooms(contract, fuller)
-  prove owed.resale(contract, emptier) >= owed.resale(contract, fuller)
 
   smaller_charges_cost_no_more(contract, emptier, fuller)
 }
@@ -160,7 +159,6 @@ pub proof fn telling_the_venue_never_costs_more(contract: Contract, prompt: Even
   prove owed.billed_meals(contract, prompt) <= owed.billed_meals(contract, slow)
   prove owed.food(contract, prompt) <= owed.food(contract, slow)
   prove owed.rooms(contract, prompt) <= owed.rooms(contract, slow)
-  prove owed.resale(contract, prompt) == owed.resale(contract, slow)
 
   smaller_charges_cost_no_more(contract, prompt, slow)
 }

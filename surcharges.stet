@@ -47,6 +47,8 @@ pub proof fn less_carries_no_more(rates: Rates, service_is_taxed: Bool, less: In
   claim surcharge_on(rates, service_is_taxed, less) <= surcharge_on(rates, service_is_taxed, more)
 
   share_grows(rates.service, less, more)
+
+  // The service is no more, so no more is taxed.
   share_grows(
     rates.tax,
     taxed_cents(rates, service_is_taxed, less),
@@ -137,13 +139,6 @@ pub fn FoodTab.rise(self, cost: Money) -> Money {
 
   // What replaces a surcharged shortfall is in the group's sum already.
   added = if @surcharges.on_spending_shortfall { unmet } else { cost }
-
-  proof less_carries_no_more(
-    @surcharges.food,
-    @surcharges.service_is_taxed,
-    @sum.units,
-    @sum.units + added.units,
-  )
 
   // The group is rounded as a whole, so surcharging the cost by itself could be a cent or two out.
   before = @surcharges.on_food(@sum.units)
