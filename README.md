@@ -1,6 +1,6 @@
 # Birthday Banquet Shrinks
 
-A library that prices a falling guest count against a venue's meal guarantee, spending minimum and reserved bedrooms, without charging twice for the same loss. It also shows which menu upgrades would cost nothing, because that money is owed anyway. [NOTES.md](NOTES.md) says how it reads a contract where [SPEC.md](SPEC.md) is silent.
+A library that prices a falling guest count against a venue's meal guarantee, spending minimum and reserved bedrooms, without charging twice for the same loss. It also shows which menu upgrades would cost nothing, because that money is owed anyway. It adds any service charges and tax, and sets deposits against the total. [NOTES.md](NOTES.md) says how it reads a contract where [SPEC.md](SPEC.md) is silent.
 
 ## The command
 
@@ -18,7 +18,43 @@ The first run prints [examples/bill.txt](examples/bill.txt), which ends:
 
 Upgrades share the spending shortfall, so two that are each free may not be free together. Order one, and run it again.
 
-It exits with 1 if it refuses a file's contents, 2 for a wrong argument or a file that it can't read, and 3 if it can't write the bill.
+Here is the same party with surcharges and payments:
+
+    tmp/banquet examples/whole-cost/contract.json examples/whole-cost/event.json
+
+Its contract also has:
+
+    "surcharges": {
+      "hall": {"tax": 8.875},
+      "food": {"service": 22, "tax": 8.875},
+      "rooms": {"tax": 14.75},
+      "service_is_taxed": true,
+      "on_spending_shortfall": false
+    }
+
+Its event also has:
+
+    "payments": [
+      {"date": "2027-01-15", "amount": 2000},
+      {"date": "2027-05-20", "amount": 3000}
+    ]
+
+On [its bill](examples/whole-cost/bill.txt) the coffee bar adds 91.92, which is its service and tax, and the charges end:
+
+      Spending shortfall                                   698.60
+      Tax on hall                   8.875% of 1,500.00     133.13
+      Service on food                  22% of 7,127.40   1,568.03
+      Tax on food                   8.875% of 8,695.43     771.72
+      Tax on rooms                  14.75% of 3,098.00     456.96
+      Total                                             15,353.84
+
+    Payments
+      2027-01-15     2,000.00
+      2027-05-20     3,000.00
+      Paid           5,000.00
+      Still to pay  10,353.84
+
+The command exits with 1 if it refuses a file's contents, 2 for a wrong argument or a file that it can't read, and 3 if it can't write the bill.
 
 | The [contract](examples/contract.json) | |
 |-|-|
@@ -28,6 +64,7 @@ It exits with 1 if it refuses a file's contents, 2 for a wrong argument or a fil
 | `room_deadlines` (optional) | The deadlines for every night's rooms |
 | `minimum` (optional) | Its `amount`. Set `counts_hall` or `counts_rooms` to false to leave those out |
 | `upgrades` (optional) | For each name, a `per_meal` or a `flat` price |
+| `surcharges` (optional) | For any of `hall`, `food` and `rooms`, a `service` and a `tax` rate. Each is a percentage from 0 to 100 with up to three decimals, and defaults to 0. `service_is_taxed` defaults to true, and `on_spending_shortfall` to false |
 
 Deadlines go in date order. Each has a `date` and its own `free` allowance, which is a whole `percent` of the booking or a `count`, on top of what earlier deadlines released.
 
@@ -38,8 +75,11 @@ Deadlines go in date order. Each has a `date` and its own `free` allowance, whic
 | `nights` | For each of the contract's nights, the rooms `used`, and any `reductions` and number `resold`. A reduction can't be dated after its night |
 | `upgrades` (optional) | The names of those that were ordered |
 | `extras` (optional) | What was spent on other food and drink |
+| `payments` (optional) | In any order, each with a `date` and an `amount` that isn't negative |
 
 The guest list has no dated increase. A family whose guests come back takes the reduction out of the event.
+
+The bill's [JSON](examples/bill.json) always has `subtotal` (before surcharges), `surcharges`, `total`, `payments`, `paid`, `due` and `refund`. In `surcharges`, each of `hall`, `food` and `rooms` has its `service` and `tax` amounts, its `rates`, the `sum` that the service is on, and the amount that's `taxed`. The library's `Bill` has the same fields.
 
 ## The library
 
@@ -66,7 +106,7 @@ test "thirty guests drop out, and twenty go free" {
 
 ## What's proved
 
-For every contract and event that the library prices:
+For every contract and event that the library prices, where the total includes its surcharges:
 
 - **No loss is charged twice.** Uneaten meals count toward the minimum, and a guest who doesn't come or a room that's left empty never raises the total.
 - **A room that the family didn't use and the hotel resold is never a shortfall.** The shortfalls on rooms and on spending are just what they'd be if the family had slept in it.
@@ -76,15 +116,19 @@ For every contract and event that the library prices:
 - **Telling the venue never costs more.** Reporting earlier never releases less, and having reported at least as many by each deadline never raises the total.
 - **Upgrades keep their names.** Each that was ordered is billed once, under its own name and at its own cost.
 - **An offer is kept.** Every upgrade that wasn't ordered is offered once, at its own cost, and ordering one raises the total by just the amount offered.
+- **Each surcharge is paid once, on its own group.** It's its rate of that group's charges on the bill, with the service for a tax if the contract says so, to the nearest cent with a half going up.
+- **A room that the family didn't use and the hotel resold is never surcharged.** It isn't in the rooms' sum, and nothing that happens to the rooms changes the surcharges on the hall or the food.
+- **Payments settle the total.** Each is listed once, in date order, and counted. What's paid, plus what's due, less the refund, is the total, and there's never both something due and a refund. Payments change no shortfall, surcharge, total or offer.
 - **The bill adds up.** The total is the sum of its charges, and equals the formula in owed.stet. Its other figures, including its account of each deadline, are those that the contract and the event call for.
-- **The venue gets its due.** It's paid for every guaranteed meal, and every guaranteed room that it didn't resell. The total and the credit for resold rooms together reach the minimum, so the total alone may be under it. The credit is only for rooms of the block that were resold and that the family didn't use, so a room that it slept in never earns any.
+- **The venue gets its due.** It's paid for every guaranteed meal, and every guaranteed room that it didn't resell. The subtotal, before surcharges, and the credit for resold rooms together reach the minimum, so the total alone may be under it. The credit is only for rooms of the block that were resold and that the family didn't use, so a room that it slept in never earns any.
 
-The library's `price` never panics. It refuses an event only if that doesn't fit the contract, or if an amount is over about 92 quadrillion, and the reason that it picks is a true one.
+The library's `price` never panics. It refuses only an event that doesn't fit the contract, a contract that surcharges the spending shortfall while rooms count toward its minimum, or a bill on which an amount is over about 92 quadrillion, and the reason that it picks is a true one.
 
 Of the printed bill:
 
 - **The lines that are to be printed add up to the total,** and each ordered upgrade has a line with its name and its cost.
 - **The word that's picked for an offer is "nothing" just when it adds not a cent.** That it's printed beside the right upgrade is only tested.
+- **The line that's picked to end the payments is "Refund due" just when the family overpaid,** and otherwise "Still to pay", and it has the difference.
 - A run without `--json` that succeeds has printed the whole text that `statement.render` made for the bill, and nothing else.
 
 ## Where the proofs stop
@@ -93,11 +137,12 @@ They begin with a contract and an event that have already been read, and end bef
 
 | What | How |
 |-|-|
-| The rest of the printed bill: writing amounts as text, the labels, the tables and their Total row, and the sections on deadlines, resold rooms, spending and offers | On generated parties, every line is compared with a slow model's, and the printed amounts are added up. Examples fix the spacing, single cents and long names. A script adds up a bill of over 50,000 lines |
+| The rest of the printed bill: writing amounts as text, the labels, the tables and their Total row, the rates in the surcharges' lines, and the sections on payments, deadlines, resold rooms, spending and offers | On generated parties, every line is compared with a slow model's, and the printed amounts are added up. Examples fix the spacing, single cents and long names. A script adds up a bill of over 50,000 lines |
+| That payments on one date keep the event's order | An example, the slow model, and a script with 200,000 payments |
 | Reading the files, with their defaults and what's refused in them, and passing them to `price` unchanged | Examples |
 | The bill as JSON | Compared with [examples/bill.json](examples/bill.json) |
 | The wording of a refusal, and the exit codes | Examples, and a script for exit code 3 |
 
 The formulas in the claims are this project's reading of the contract, which [NOTES.md](NOTES.md) gives. The slow model works out totals and offers in another way, but from the same reading.
 
-That counts and amounts aren't negative, that a percentage is at most 100 and that deadlines are in order is checked at run time, when the values are read or built.
+That counts and amounts aren't negative, that a percentage or a rate is from 0 to 100 and that deadlines are in order is checked at run time, when the values are read or built.
