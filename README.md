@@ -122,7 +122,7 @@ For every contract and event that the library prices, where the total includes i
 - **The bill adds up.** The total is the sum of its charges, and equals the formula in owed.stet. Its other figures, including its account of each deadline, are those that the contract and the event call for.
 - **The venue gets its due.** It's paid for every guaranteed meal, and every guaranteed room that it didn't resell. The subtotal, before surcharges, and the credit for resold rooms together reach the minimum, so the total alone may be under it. The credit is only for rooms of the block that were resold and that the family didn't use, so a room that it slept in never earns any.
 
-The library's `price` never panics. It refuses only an event that doesn't fit the contract, a contract that surcharges the spending shortfall while rooms count toward its minimum, or a bill on which an amount is over about 92 quadrillion, and the reason that it picks is a true one.
+The library's `price` never panics. It refuses an event only if that doesn't fit the contract, if the contract surcharges the spending shortfall while rooms count toward its minimum, or if an amount is over about 92 quadrillion, and the reason that it picks is a true one.
 
 Of the printed bill:
 

@@ -257,6 +257,8 @@ fn work_out(contract: Contract, event: Event) -> Bill {
   bedrooms = settle_nights(contract, event)
   spending = check_minimum(contract.minimum, contract.hall, food, bedrooms)
   charges = money.add(money.add(contract.hall, food), bedrooms.charge)
+
+  // These steps tie each sum to owed.stet's, so that one that overflows is known to be too large.
   prove food.units == owed.food(contract, event)
   prove spending.shortfall.units == owed.spending_shortfall(contract, event)
   prove owed.subtotal(contract, event) <= owed.total(contract, event)
