@@ -10,6 +10,9 @@ pub data Guarantee { booked: Count, price: Money, deadlines: Deadlines }
 // `used` counts the meals eaten or the rooms slept in. Only rooms are ever resold.
 pub data Usage { reductions: List<Reduction> = [], used: Count, resold: Count = 0 }
 
+// One room in this many is complimentary.
+pub type OneIn = Int where it >= 2, "must be 2 or more"
+
 pub data Settlement {
   booked: Count,
   price: Money,
@@ -21,6 +24,8 @@ pub data Settlement {
   short: Count,   // guaranteed, but neither used nor resold
   used_charge: Money,
   shortfall_charge: Money,
+  complimentary: Count = 0,         // Only rooms ever are.
+  complimentary_credit: Money = 0,  // their worth, which comes off the two charges
 }
 
 // More rooms were resold than the block ever had.
@@ -40,7 +45,7 @@ pub spec fn is_possible(guarantee: Guarantee, usage: Usage) -> Bool {
     and usage.resold <= guarantee.booked
 }
 
-pub fn settle(guarantee: Guarantee, usage: Usage) -> Settlement {
+pub fn settle(guarantee: Guarantee, usage: Usage, one_in: OneIn? = none) -> Settlement {
   spec cents = guarantee.price.units * billed_count(guarantee, usage)
 
   claim if not is_possible(guarantee, usage) { fails }
@@ -70,6 +75,11 @@ pub fn settle(guarantee: Guarantee, usage: Usage) -> Settlement {
   unused = max(guaranteed - usage.used, 0)
   short = max(unused - usage.resold, 0)
 
+  // A shortfall that costs anything earns too, or one empty room could lose a complimentary one
+  // and so raise the total.
+  earning = if guarantee.price > 0 { usage.used + short } else { usage.used }
+  complimentary = if one_in is some(rooms) { earning / rooms } else { 0 }
+
   Settlement {
     booked: guarantee.booked,
     price: guarantee.price,
@@ -81,6 +91,8 @@ pub fn settle(guarantee: Guarantee, usage: Usage) -> Settlement {
     short,
     used_charge: money.times(guarantee.price, usage.used),
     shortfall_charge: money.times(guarantee.price, short),
+    complimentary,
+    complimentary_credit: money.times(guarantee.price, complimentary),
   }
 }
 
@@ -101,4 +113,6 @@ pub spec fn settles(settlement: Settlement, guarantee: Guarantee, usage: Usage) 
 // The hotel can have resold only the rooms of the block that the family didn't use.
 internal fn Settlement.resold_counted(self) -> Count { min(@resold, max(@booked - @used, 0)) }
 
-internal fn Settlement.charge(self) -> Money { money.add(@used_charge, @shortfall_charge) }
+internal fn Settlement.charge(self) -> Money {
+  money.times(@price, @used + @short - @complimentary)
+}

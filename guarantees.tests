@@ -27,6 +27,27 @@ test "use beyond the guarantee is charged at the same price" {
   expect settled.short == 0 and settled.used_charge == 3300
 }
 
+test "each full ten rooms earn a complimentary one, which changes neither charge" {
+  settled = settle(block(), Usage { used: 29 }, one_in: 10)
+  expect settled.complimentary == 2 and settled.complimentary_credit == 300
+  expect settled.used_charge == 4350 and settled.short == 0 and settled.charge() == 4050
+  expect settle(block(), Usage { used: 29 }).complimentary == 0
+}
+
+test "a room shortfall earns too, but a released or a resold room doesn't" {
+  settled = settle(block(), Usage { used: 19 }, one_in: 10)
+  expect settled.complimentary == 2 and settled.shortfall_charge == 150 and settled.charge() == 2700
+
+  released = Usage { reductions: [fewer_on(1, 1)], used: 19 }
+  expect settle(block(), each(released, Usage { used: 19, resold: 1 }), one_in: 10).complimentary
+    == 1
+}
+
+test "a shortfall that costs nothing earns nothing" {
+  free_block = Guarantee { ..block(), price: 0 }
+  expect settle(free_block, Usage { used: 19 }, one_in: 10).complimentary == 1
+}
+
 test "impossible numbers are refused" {
   expect settle(block(), Usage { used: 0, resold: 20 }).short == 0
   expect settle(block(), Usage { used: 0, resold: 21 }) fails ResoldTooMany {}

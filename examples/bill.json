@@ -23,7 +23,9 @@
     "resold": 0,
     "short": 9,
     "used_charge": 5980.00,
-    "shortfall_charge": 585.00
+    "shortfall_charge": 585.00,
+    "complimentary": 0,
+    "complimentary_credit": 0.00
   },
   "upgrades": [
     {
@@ -52,7 +54,9 @@
         "resold": 1,
         "short": 2,
         "used_charge": 903.00,
-        "shortfall_charge": 258.00
+        "shortfall_charge": 258.00,
+        "complimentary": 0,
+        "complimentary_credit": 0.00
       }
     },
     {
@@ -74,7 +78,9 @@
         "resold": 3,
         "short": 0,
         "used_charge": 1937.00,
-        "shortfall_charge": 0.00
+        "shortfall_charge": 0.00,
+        "complimentary": 0,
+        "complimentary_credit": 0.00
       }
     }
   ],
