@@ -19,6 +19,7 @@ pub type Contract = booking.Contract
 pub type Event = booking.Event
 pub type Minimum = booking.Minimum
 pub type Guarantee = guarantees.Guarantee
+pub type OneIn = guarantees.OneIn
 pub type Settlement = guarantees.Settlement
 pub type Usage = guarantees.Usage
 pub type Amount = money.Amount
@@ -231,7 +232,9 @@ spec fn settles_nights(nights: [Night], contract: Contract, event: Event) -> Boo
 }
 
 internal spec fn charged(settlement: Settlement) -> Int {
-  settlement.used_charge.units + settlement.shortfall_charge.units
+  settlement.used_charge.units
+    + settlement.shortfall_charge.units
+    - settlement.complimentary_credit.units
 }
 
 fn work_out(contract: Contract, event: Event) -> Bill {
@@ -346,7 +349,8 @@ fn settle_nights(contract: Contract, event: Event) -> Bedrooms {
       fail Refusal.reduction_after_night(date)
     }
 
-    rooms = settle(contract.room_guarantee(night.value), usage) catch e {
+    guarantee = contract.room_guarantee(night.value)
+    rooms = settle(guarantee, usage, contract.complimentary_one_in) catch e {
       match e {
         ReducedBelowZero(_) => fail Refusal.too_many_rooms_dropped(date)
         ResoldTooMany(_) => fail Refusal.too_many_resold(date)

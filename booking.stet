@@ -1,22 +1,25 @@
 // What a bill is worked out from: the contract, and what then happened.
 import json { Json }
 import time { Date }
-import ./guarantees { Guarantee, Usage }
+import ./guarantees { Guarantee, OneIn, Usage }
 import ./money { Money }
 import ./payments { Payment }
 import ./reductions { Count, Deadlines, Reduction }
 import ./surcharges { Surcharges }
 import ./upgrades { Menu }
 
-pub data Contract is Json {
+pub data Contract {
   hall: Money,
   meals: Guarantee,
   nights: Map<Date, Block> = Map(),
   room_deadlines: Deadlines = [],  // These apply to each night by itself.
+  complimentary_one_in: OneIn? = none,
   minimum: Minimum = Minimum { amount: 0 },
   upgrades: Menu = Map(),
   surcharges: Surcharges = Surcharges {},
 }
+
+pub Contract is Json { null_is_none = false }
 
 // The bedrooms that are reserved for one night.
 pub data Block { booked: Count, price: Money }

@@ -1,6 +1,8 @@
 // Short ways to write the values that several tests need.
 import time { Date }
+import ./banquet { Bill }
 import ./reductions { Count, Deadline, Percent, Reduction }
+import ./statement
 
 // A day in March 2027.
 pub fn march(day: Int) -> Date { Date.of(2027, 3, day) else panic("March has no such day") }
@@ -13,3 +15,8 @@ pub fn free_by(day: Int, percent: Percent) -> Deadline {
 }
 
 pub fn fewer_on(day: Int, fewer: Count) -> Reduction { Reduction { date: march(day), fewer } }
+
+// The printed lines, with single spaces between their words.
+pub fn printed(bill: Bill) -> List<Text> {
+  statement.render(bill).lines().map(line => line.words().list().join(" "))
+}

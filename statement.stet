@@ -6,13 +6,13 @@ import unicode
 import ./banquet { Bill, Night, Spending, charged, sum_of_lines, surcharged }
 import ./booking { Contract, Event }
 import ./guarantees { Settlement }
-import ./money { Money }
+import ./money { Amount, Money }
 import ./surcharges { BilledSurcharges, Rate, Surcharge }
 import ./upgrades { Offer }
 
 type Row = List<Text>
 
-data Line { label: Text, detail: Text = "", amount: Money }
+data Line { label: Text, detail: Text = "", amount: Amount }
 
 fn Line.row(self) -> Row { [@label, @detail, shown(@amount)] }
 
@@ -75,6 +75,13 @@ fn room_lines(nights: [Night]) -> List<Line> {
   for night in nights {
     date = night.date
     listed += settlement_lines(night.rooms, "Rooms on {date}", "Room shortfall on {date}")
+    if night.rooms.complimentary > 0 {
+      listed.push(Line {
+        label: "Complimentary rooms on {date}",
+        detail: "{night.rooms.complimentary} x {shown(night.rooms.price)}",
+        amount: -night.rooms.complimentary_credit,
+      })
+    }
   }
 
   listed
@@ -224,4 +231,4 @@ fn section(title: Str, body: Str) -> Text {
   text
 }
 
-fn shown(amount: Money) -> Text { amount.text().with_commas() }
+fn shown(amount: Amount) -> Text { amount.text().with_commas() }

@@ -79,12 +79,15 @@ test "an upgrade's name is printed whole, and as the contract spells it" {
 }
 
 test shown {
+  -1000                         => "-1,000.00"
+  -100                          => "-100.00"
+  -0.01                         => "-0.01"
   0                             => "0.00"
   999.99                        => "999.99"
   1000                          => "1,000.00"
   Amount.units(Int.max_value()) => "92,233,720,368,547,758.07"
 }
 
-test "an amount reads back to the cent" (amount: Money) {
+test "an amount reads back to the cent" (amount: Amount) {
   expect shown(amount).replace(",", "").replace(".", "").to_int() == amount.units
 }

@@ -6,7 +6,7 @@ import ./guarantees { Guarantee, Usage }
 import ./money { Amount, Money }
 import ./payments { Payment }
 import ./reductions { Deadline, Reduction }
-import ./samples { june, may }
+import ./samples { june, may, printed }
 import ./statement
 import ./surcharges { Rates, Surcharges }
 import ./upgrades { Menu, Offer, Upgrade }
@@ -47,11 +47,6 @@ fn with_toast() -> Event { Event { ..event(), upgrades: Set.of(["toast"]) } }
 // A contract with nothing in it.
 fn bare() -> Contract {
   Contract { hall: 0, meals: Guarantee { booked: 0, price: 0, deadlines: [] } }
-}
-
-// The printed lines, with single spaces between their words.
-fn printed(bill: Bill) -> List<Text> {
-  statement.render(bill).lines().map(line => line.words().list().join(" "))
 }
 
 fn surcharge_lines(bill: Bill) -> List<Text> { printed(bill).filter(line => line.contains("% of")) }

@@ -206,6 +206,40 @@ test "surcharges that can't be applied are refused, with the reason" with scenar
   })
 }
 
+// Puts `complimentary_one_in` into the sample contract, in front of its minimum.
+fn with_one_in(value: Str) -> Text { "\"complimentary_one_in\": {value}, \"minimum\"" }
+
+test "a contract file can give complimentary rooms" with scenarios {
+  with_tool(() => {
+    write_file("contract", sample_contract.replace(`"minimum"`, with_one_in("2")))
+    bill = json.parse(run_command("--json contract event").stdout)
+    rooms = bill.at("nights").item(1).at("rooms")
+    expect rooms.at("used_charge").json() == "1937.00" and rooms.at("complimentary").json() == "6"
+    expect rooms.at("complimentary_credit").json() == "894.00"
+  })
+}
+
+test "complimentary_one_in is refused unless it's a whole number of 2 or more" with scenarios {
+  with_tool(() => {
+    for (value, reason) in [
+      ("1", "must be 2 or more"),
+      ("0", "must be 2 or more"),
+      ("-10", "must be 2 or more"),
+      ("2.5", "must be a whole number"),
+      (`"10"`, "must be a whole number"),
+      ("null", "is null"),
+    ] {
+      expect refusal(`"minimum"`, with_one_in(value))
+        == "contract: \"complimentary_one_in\": {reason}"
+    }
+  })
+}
+
+test "a JSON bill from before there were complimentary rooms still reads" {
+  older = sample_json_bill.replace(`"complimentary`, `"unknown`)
+  expect json.decode<banquet.Bill>(older) == json.decode_strict<banquet.Bill>(sample_json_bill)
+}
+
 test "a payment needs a date, and an amount that isn't negative" with scenarios {
   with_tool(() => {
     expect refusal(`"extras"`, `"payments": [{"date": "2027-01-15", "amount": -1}], "extras"`)
