@@ -16,6 +16,7 @@ import ./upgrades { Upgrade }
 type Few = Int where 0 <= it <= 12
 type Day = Int where 1 <= it <= 6
 type Cents = Int where 0 <= it <= 500
+type Batch = Int where 2 <= it <= 12
 type Near = Int where -2 <= it <= 120
 type Free = share(Percent) | number(Few)
 
@@ -44,6 +45,7 @@ data Party {
   meal_calendar: Calendar,
   stays: Stays,
   room_calendar: Calendar,
+  one_in: Batch?,
   treats: Treats,
   minimum_dollars: Cents,
   // If it's given, the minimum is set so that the party misses it by this much.
@@ -113,6 +115,29 @@ fn model_billed(line: Line, calendar: Calendar, resold: Int) -> Int {
   billed
 }
 
+// Goes through the rooms that were used, and then the empty ones if they cost anything. The last of
+// each full batch is complimentary.
+fn model_complimentary(party: Party, stay: Stay) -> Int {
+  batch = party.one_in else return 0
+  var earned = 0, toward_next = 0
+  for room in 1..=model_billed(stay.line, party.room_calendar, stay.rooms_resold()) {
+    if room > stay.line.used and stay.line.cents == 0 { break }
+    toward_next += 1
+    if toward_next == batch {
+      earned += 1
+      toward_next = 0
+    }
+  }
+
+  earned
+}
+
+// What's paid for one night's rooms.
+fn model_rooms(party: Party, stay: Stay) -> Int {
+  billed = model_billed(stay.line, party.room_calendar, stay.rooms_resold())
+  (billed - model_complimentary(party, stay)) * stay.line.cents
+}
+
 // What's paid before any spending shortfall, and how much of the minimum is still to be met.
 fn model_spending(party: Party, minimum: Int) -> (Int, Int) {
   meals = model_billed(party.meals, party.meal_calendar, 0)
@@ -126,7 +151,7 @@ fn model_spending(party: Party, minimum: Int) -> (Int, Int) {
   var needed = minimum
   if not party.counts_hall { needed += party.hall }
   for stay in party.stays {
-    rooms = model_billed(stay.line, party.room_calendar, stay.rooms_resold()) * stay.line.cents
+    rooms = model_rooms(party, stay)
     paid += rooms
     needed += if party.counts_rooms { -model_resale(stay) } else { rooms }
   }
@@ -175,9 +200,7 @@ fn Party.surcharges_shortfall(self, minimum: Int) -> Bool {
 // All six surcharges, or none if the contract has no terms: each one's words, and its cents.
 fn model_surcharges(party: Party, minimum: Int) -> List<(Text, Int)> {
   terms = party.terms else return []
-  rooms = party.stays.sum(stay => {
-    model_billed(stay.line, party.room_calendar, stay.rooms_resold()) * stay.line.cents
-  })
+  rooms = party.stays.sum(stay => model_rooms(party, stay))
 
   // Whatever was charged that isn't the hall or a room is food.
   (paid, missing) = model_spending(party, minimum)
@@ -230,7 +253,9 @@ fn Party.payments(self) -> List<(Int, Int)> {
 
 fn dollars(cents: Int) -> Text { "{(cents / 100).with_commas()}.{(cents % 100).zero_pad(2)}" }
 
-fn times(count: Int, cents: Int) -> Text { "{count} x {dollars(cents)} {dollars(count * cents)}" }
+fn times(count: Int, cents: Int, sign: Str = "") -> Text {
+  "{count} x {dollars(cents)} {sign}{dollars(count * cents)}"
+}
 
 fn model_cost(party: Party, treat: Treat) -> Int {
   treat.cents
@@ -273,6 +298,12 @@ fn model_charges(party: Party) -> List<Text> {
     empty = model_billed(stay.line, party.room_calendar, stay.rooms_resold()) - stay.line.used
     if empty != 0 {
       lines.push("Room shortfall on 2027-03-{20 + i} {times(empty, stay.line.cents)}")
+    }
+
+    earned = model_complimentary(party, stay)
+    if earned != 0 {
+      sign = if stay.line.cents == 0 { "" } else { "-" }
+      lines.push("Complimentary rooms on 2027-03-{20 + i} {times(earned, stay.line.cents, sign)}")
     }
   }
 
@@ -390,6 +421,7 @@ fn booking_of(party: Party, is_combined: Bool, first_night: Int = 20) -> (Contra
       deadlines: deadlines_of(party.meal_calendar),
     },
     room_deadlines: deadlines_of(party.room_calendar),
+    complimentary_one_in: party.one_in,
     minimum: Minimum {
       amount: Amount.units(party.minimum()),
       counts_hall: party.counts_hall,
@@ -503,7 +535,8 @@ test "the printed amounts add up to the printed total" (party: Party) {
   rows = printed.cut_text("\n\n").0.lines()[1..].map(line => line.words().list())
   for words in rows {
     if words.find("x") is some(at) {
-      expect digits_of(words[at - 1]) * digits_of(words[at + 1]) == digits_of(words[at + 2])
+      sign = if words[0] == "Complimentary" { -1 } else { 1 }
+      expect sign * digits_of(words[at - 1]) * digits_of(words[at + 1]) == digits_of(words[at + 2])
     }
   }
 

@@ -37,6 +37,9 @@ test "another project can price a banquet, print its bill and tell why it was re
   taxed = Contract { ..contract, surcharges: Surcharges { hall: Rates { tax: 8.875 } } }
   paid = banquet.price(taxed, Event { ..event, payments: [Payment { date: night, amount: 400 }] })
   expect paid.subtotal == 450 and paid.surcharges.hall.tax == 8.88 and paid.due == 58.88
+
+  generous = banquet.price(Contract { ..contract, complimentary_one_in: 2 }, event)
+  expect generous.nights[0].rooms.complimentary == 1 and generous.spending.shortfall == 100
 }
 END
 

@@ -79,3 +79,15 @@ assert [line.split() for line in section] == [
     ["Paid", f"{paid:,}.00"],
     ["Refund", "due", f"{paid - total:,}.00"],
 ]
+
+# With one room in seven complimentary, each night's 360 rooms earn 51, which carry no tax.
+contract["complimentary_one_in"] = 7
+write_files()
+total -= 1000 * 51 * 100 * 9 // 8
+
+lines = subprocess.check_output(command, text=True).split("\n\n")[0].splitlines()
+amounts = [decimal.Decimal(line.split()[-1].replace(",", "")) for line in lines[1:]]
+assert sum(amounts[:-1]) == amounts[-1] == total
+assert [line.split() for line in lines if "Complimentary" in line] == [
+    f"Complimentary rooms on {day(n)} 51 x 100.00 -5,100.00".split() for n in range(1000)
+]
