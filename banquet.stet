@@ -120,6 +120,7 @@ pub fn price(contract: Contract, event: Event) -> Bill fails Refusal {
     result.nights.sum(night => charged(night.rooms)) == owed.rooms(contract, event)
   }
 
+  claim if succeeds { credited(result) == owed.credit(contract, event) }
   claim if succeeds {
     result.hall == contract.hall and result.extras == event.extras
   }
@@ -130,7 +131,10 @@ pub fn price(contract: Contract, event: Event) -> Bill fails Refusal {
       == if contract.minimum.counts_rooms { owed.resale(contract, event) } else { 0 }
   }
 
-  claim if succeeds { settles(result.meals, contract.meals, event.meal_usage()) }
+  claim if succeeds {
+    settles(result.meals, contract.meals, event.meal_usage(), one_in: none)
+  }
+
   claim if succeeds { settles_nights(result.nights, contract, event) }
 
   claim if succeeds {
@@ -227,7 +231,12 @@ spec fn settles_nights(nights: [Night], contract: Contract, event: Event) -> Boo
   nights.size == blocks.size and every i in 0..nights.size {
     nights[i].date == blocks[i].key
       and event.nights.get(blocks[i].key) is some(usage)
-      and settles(nights[i].rooms, contract.room_guarantee(blocks[i].value), usage)
+      and settles(
+        nights[i].rooms,
+        contract.room_guarantee(blocks[i].value),
+        usage,
+        contract.complimentary_one_in,
+      )
   }
 }
 
@@ -235,6 +244,10 @@ internal spec fn charged(settlement: Settlement) -> Int {
   settlement.used_charge.units
     + settlement.shortfall_charge.units
     - settlement.complimentary_credit.units
+}
+
+internal spec fn credited(bill: Bill) -> Int {
+  bill.nights.sum(night => night.rooms.complimentary_credit.units)
 }
 
 fn work_out(contract: Contract, event: Event) -> Bill {
@@ -303,6 +316,7 @@ data Bedrooms { nights: List<Night>, charge: Money, resale: Money }
 
 fn settle_nights(contract: Contract, event: Event) -> Bedrooms {
   spec is_countable = owed.rooms(contract, event) + owed.resale(contract, event) <= Int.max_value()
+    and owed.night_charges_fit(contract, event)
 
   claim if succeeds { owed.nights_fit(contract, event) }
   claim if owed.nights_fit(contract, event) and is_countable { succeeds }
@@ -358,6 +372,8 @@ fn settle_nights(contract: Contract, event: Event) -> Bedrooms {
       }
     }
 
+    prove rooms.price.units * (rooms.used + rooms.short - rooms.complimentary)
+      == owed.night_charge(contract, event, date, night.value)
     charge = money.add(charge, rooms.charge())
     resale = money.add(resale, money.times(rooms.price, rooms.resold_counted()))
     nights.push(Night { date, rooms })

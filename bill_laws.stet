@@ -1,7 +1,7 @@
 // Rules about whole bills, most of which compare two events under one contract. They're worded as
 // the harm that must never come to a family or a venue, and not as the way a bill is worked out.
 import time { Date }
-import ./banquet { price }
+import ./banquet { credited, price }
 import ./booking { Block, Contract, Event }
 import ./guarantees { Usage }
 import ./owed
@@ -51,7 +51,8 @@ pub proof fn an_empty_room_never_costs_more(contract: Contract, fuller: Event, e
 }
 
 // Every shortfall is just what it would be if the family had slept in the resold rooms itself, as
-// far as its block had any left.
+// far as its block had any left. The spending shortfall may be less, but only where sleeping in
+// them would have earned a complimentary room, which isn't money spent.
 pub proof fn a_resold_room_is_never_a_shortfall(
   contract: Contract,
   resold: Event,
@@ -67,21 +68,31 @@ pub proof fn a_resold_room_is_never_a_shortfall(
   }
 
   claim if price(contract, resold) returns bill and price(contract, slept_in) returns other {
-    bill.spending.shortfall == other.spending.shortfall and every i in 0..bill.nights.size {
-      bill.nights[i].rooms.shortfall_charge == other.nights[i].rooms.shortfall_charge
-    }
+    forgone = credited(other) - credited(bill)
+    0 <= other.spending.shortfall.units - bill.spending.shortfall.units <= forgone
+      and every i in 0..bill.nights.size {
+        bill.nights[i].rooms.shortfall_charge == other.nights[i].rooms.shortfall_charge
+      }
   }
 
   // Night by night, what a resale takes off the charge is what it's credited toward the minimum.
   prove every night in contract.nights.entry_list() {
     owed.night_charge(contract, resold, night.key, night.value)
+        + owed.night_credit(contract, resold, night.key, night.value)
         + owed.night_resale(resold, night.key, night.value)
       == owed.night_charge(contract, slept_in, night.key, night.value)
+        + owed.night_credit(contract, slept_in, night.key, night.value)
+  }
+
+  prove every night in contract.nights.entry_list() {
+    owed.night_credit(contract, resold, night.key, night.value)
+      <= owed.night_credit(contract, slept_in, night.key, night.value)
   }
 
   prove owed.resale(contract, slept_in) == 0
-  prove owed.rooms(contract, resold) + owed.resale(contract, resold)
-    == owed.rooms(contract, slept_in)
+  prove owed.credit(contract, resold) <= owed.credit(contract, slept_in)
+  prove owed.rooms(contract, resold) + owed.credit(contract, resold) + owed.resale(contract, resold)
+    == owed.rooms(contract, slept_in) + owed.credit(contract, slept_in)
 }
 
 // The venue gets its minimum from the family, but for a credit. That's never more than the worth of

@@ -35,9 +35,27 @@ pub spec fn guaranteed_count(guarantee: Guarantee, usage: Usage) -> Int {
   guarantee.booked - released_by(guarantee.booked, guarantee.deadlines, usage.reductions)
 }
 
-// How many meals or rooms the family pays for, whether it used them or not.
+// How many meals or rooms are billed, used or not, before any complimentary ones come off.
 pub spec fn billed_count(guarantee: Guarantee, usage: Usage) -> Int {
   max(usage.used, guaranteed_count(guarantee, usage) - usage.resold)
+}
+
+pub spec fn complimentary_count(guarantee: Guarantee, usage: Usage, one_in: OneIn?) -> Int {
+  claim 0 <= result <= billed_count(guarantee, usage) - result
+
+  batch = one_in else return 0
+  if guarantee.price.units == 0 {
+    usage.used / batch
+  } else {
+    billed_count(guarantee, usage) / batch
+  }
+}
+
+// The charge for what was used and the charge for the shortfall each fit in an Int of cents.
+pub spec fn charges_fit(guarantee: Guarantee, usage: Usage) -> Bool {
+  short = billed_count(guarantee, usage) - usage.used
+  guarantee.price.units * usage.used <= Int.max_value()
+    and guarantee.price.units * short <= Int.max_value()
 }
 
 pub spec fn is_possible(guarantee: Guarantee, usage: Usage) -> Bool {
@@ -46,24 +64,22 @@ pub spec fn is_possible(guarantee: Guarantee, usage: Usage) -> Bool {
 }
 
 pub fn settle(guarantee: Guarantee, usage: Usage, one_in: OneIn? = none) -> Settlement {
-  spec cents = guarantee.price.units * billed_count(guarantee, usage)
-
   claim if not is_possible(guarantee, usage) { fails }
-  claim if is_possible(guarantee, usage) and cents <= Int.max_value() { succeeds }
+  claim if is_possible(guarantee, usage) and charges_fit(guarantee, usage) { succeeds }
   claim if fails ResoldTooMany(_) { usage.resold > guarantee.booked }
   claim if fails ReducedBelowZero(_) {
     usage.reductions.sum(reduction => reduction.fewer) > guarantee.booked
   }
 
-  claim if fails TooLarge(_) { cents > Int.max_value() }
-  claim if succeeds { settles(result, guarantee, usage) }
+  claim if fails TooLarge(_) { not charges_fit(guarantee, usage) }
+  claim if succeeds { settles(result, guarantee, usage, one_in) }
 
   // The shortfall never reaches a room that was resold, used or released.
   claim if succeeds and result.short > 0 {
     result.short + usage.resold + usage.used + result.released == guarantee.booked
   }
 
-  // The venue is paid for all that was guaranteed, unless it sold that to someone else.
+  // The charges cover all that the venue was guaranteed, unless it sold that to someone else.
   claim if succeeds {
     result.used_charge.units + result.shortfall_charge.units
       >= guarantee.price.units * (guarantee.booked - result.released - usage.resold)
@@ -97,7 +113,12 @@ pub fn settle(guarantee: Guarantee, usage: Usage, one_in: OneIn? = none) -> Sett
 }
 
 // Every count and charge in the settlement is the one that the guarantee calls for.
-pub spec fn settles(settlement: Settlement, guarantee: Guarantee, usage: Usage) -> Bool {
+pub spec fn settles(
+  settlement: Settlement,
+  guarantee: Guarantee,
+  usage: Usage,
+  one_in: OneIn?,
+) -> Bool {
   settlement.booked == guarantee.booked
     and settlement.price == guarantee.price
     and accounts_for(settlement.periods, guarantee.booked, guarantee.deadlines, usage.reductions)
@@ -108,6 +129,8 @@ pub spec fn settles(settlement: Settlement, guarantee: Guarantee, usage: Usage) 
     and settlement.short == billed_count(guarantee, usage) - usage.used
     and settlement.used_charge.units == guarantee.price.units * usage.used
     and settlement.shortfall_charge.units == guarantee.price.units * settlement.short
+    and settlement.complimentary == complimentary_count(guarantee, usage, one_in)
+    and settlement.complimentary_credit.units == guarantee.price.units * settlement.complimentary
 }
 
 // The hotel can have resold only the rooms of the block that the family didn't use.

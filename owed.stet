@@ -1,7 +1,9 @@
 // What the family owes, in cents, as formulas for the claims. None of this is built.
 import time { Date }
 import ./booking { Block, Contract, Event }
-import ./guarantees { Guarantee, Usage, billed_count, is_possible }
+import ./guarantees {
+  Guarantee, Usage, billed_count, charges_fit, complimentary_count, is_possible,
+}
 import ./payments { paid_cents }
 import ./surcharges { surcharge_on }
 import ./upgrades { order_cost, upgrade_cost }
@@ -20,7 +22,14 @@ pub spec fn food(contract: Contract, event: Event) -> Int {
 pub spec fn night_charge(contract: Contract, event: Event, date: Date, block: Block) -> Int {
   usage = event.nights.get(date) else return 0
   rooms = Guarantee { booked: block.booked, price: block.price, deadlines: contract.room_deadlines }
-  block.price.units * billed_count(rooms, usage)
+  complimentary = complimentary_count(rooms, usage, contract.complimentary_one_in)
+  block.price.units * (billed_count(rooms, usage) - complimentary)
+}
+
+pub spec fn night_credit(contract: Contract, event: Event, date: Date, block: Block) -> Int {
+  usage = event.nights.get(date) else return 0
+  rooms = Guarantee { booked: block.booked, price: block.price, deadlines: contract.room_deadlines }
+  block.price.units * complimentary_count(rooms, usage, contract.complimentary_one_in)
 }
 
 pub spec fn night_resale(event: Event, date: Date, block: Block) -> Int {
@@ -30,6 +39,11 @@ pub spec fn night_resale(event: Event, date: Date, block: Block) -> Int {
 
 pub spec fn rooms(contract: Contract, event: Event) -> Int {
   contract.nights.entry_list().sum(night => night_charge(contract, event, night.key, night.value))
+}
+
+// What the complimentary rooms are worth, which is already off `rooms`.
+pub spec fn credit(contract: Contract, event: Event) -> Int {
+  contract.nights.entry_list().sum(night => night_credit(contract, event, night.key, night.value))
 }
 
 pub spec fn resale(contract: Contract, event: Event) -> Int {
@@ -114,9 +128,17 @@ pub spec fn night_fits(contract: Contract, event: Event, date: Date, block: Bloc
 // Every amount fits in an Int of cents.
 pub spec fn is_countable(contract: Contract, event: Event) -> Bool {
   total(contract, event) + resale(contract, event) <= Int.max_value()
+    and night_charges_fit(contract, event)
     and paid_cents(event.payments) <= Int.max_value()
     and every name, _ in contract.upgrades {
       upgrade_cost(contract.upgrades, name, billed_meals(contract, event)) <= Int.max_value()
         and (event.upgrades.has(name) or extra(contract, event, name) <= Int.max_value())
     }
+}
+
+// The bill shows a night's charges before its complimentary rooms, so they may exceed the total.
+pub spec fn night_charges_fit(contract: Contract, event: Event) -> Bool {
+  contract.complimentary_one_in is none or every date, block in contract.nights {
+    if event.nights.get(date) is some(usage) { charges_fit(contract.room_guarantee(block), usage) }
+  }
 }

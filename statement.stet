@@ -37,7 +37,9 @@ fn charges(bill: Bill) -> Text {
 
 // The lines above the total. Their amounts stay numbers until `row`, so that claims can add them.
 fn lines(bill: Bill) -> List<Line> {
-  claim if is_tidy(bill.meals) and every night in bill.nights { is_tidy(night.rooms) } {
+  claim if is_tidy(bill.meals)
+      and bill.meals.complimentary == 0
+      and every night in bill.nights { is_tidy(night.rooms) } {
     sum_of(result) == sum_of_lines(bill)
   }
 
@@ -88,7 +90,9 @@ fn room_lines(nights: [Night]) -> List<Line> {
 }
 
 fn settlement_lines(settlement: Settlement, used_label: Str, short_label: Str) -> List<Line> {
-  claim if is_tidy(settlement) { sum_of(result) == charged(settlement) }
+  claim if is_tidy(settlement) {
+    sum_of(result) == settlement.used_charge.units + settlement.shortfall_charge.units
+  }
 
   price = shown(settlement.price)
   var listed: List<Line> = [
@@ -145,9 +149,10 @@ pub proof fn the_lines_add_up(contract: Contract, event: Event) {
 
 spec fn sum_of(listed: [Line]) -> Int { listed.sum(line => line.amount.units) }
 
-// Nothing is charged for a shortfall unless there is one.
+// Nothing is charged for a shortfall, or credited for a complimentary room, unless there is one.
 spec fn is_tidy(settlement: Settlement) -> Bool {
-  settlement.short > 0 or settlement.shortfall_charge == 0
+  (settlement.short > 0 or settlement.shortfall_charge == 0)
+    and (settlement.complimentary > 0 or settlement.complimentary_credit == 0)
 }
 
 fn payments(bill: Bill) -> Text {
