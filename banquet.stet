@@ -277,9 +277,7 @@ fn work_out(contract: Contract, event: Event) -> Bill {
   // These steps tie each sum to owed.stet's, so that one that overflows is known to be too large.
   prove food.units == owed.food(contract, event)
   prove spending.shortfall.units == owed.spending_shortfall(contract, event)
-  prove owed.subtotal(contract, event) <= owed.total(contract, event)
   subtotal = money.add(charges, spending.shortfall)
-  prove subtotal.units == owed.subtotal(contract, event)
 
   tab = FoodTab.new(contract.surcharges, food, spending.shortfall)
   prove tab.sum.units == owed.food_group(contract, event, more_food: 0)

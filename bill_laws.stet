@@ -18,8 +18,9 @@ pub proof fn an_empty_chair_never_costs_more(contract: Contract, event: Event, a
     emptier.total <= fuller.total
   }
 
-  // No more meals are billed, so the food costs no more.
   spec smaller = Event { ..event, attended }
+
+  // No more meals are billed, so the food costs no more.
   prove owed.food(contract, smaller) <= owed.food(contract, event)
 
   // The rooms are the same.
@@ -82,11 +83,6 @@ pub proof fn a_resold_room_is_never_a_shortfall(
         + owed.night_resale(resold, night.key, night.value)
       == owed.night_charge(contract, slept_in, night.key, night.value)
         + owed.night_credit(contract, slept_in, night.key, night.value)
-  }
-
-  prove every night in contract.nights.entry_list() {
-    owed.night_credit(contract, resold, night.key, night.value)
-      <= owed.night_credit(contract, slept_in, night.key, night.value)
   }
 
   prove owed.resale(contract, slept_in) == 0

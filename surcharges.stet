@@ -46,6 +46,7 @@ pub proof fn less_carries_no_more(rates: Rates, service_is_taxed: Bool, less: In
 
   claim surcharge_on(rates, service_is_taxed, less) <= surcharge_on(rates, service_is_taxed, more)
 
+  // The service is on the sum alone.
   share_grows(rates.service, less, more)
 
   // The service is no more, so no more is taxed.
