@@ -69,14 +69,15 @@ pub proof fn a_resold_room_is_never_a_shortfall(
   }
 
   claim if price(contract, resold) returns bill and price(contract, slept_in) returns other {
-    forgone = credited(other) - credited(bill)
+    forgone = if contract.minimum.counts_rooms { credited(other) - credited(bill) } else { 0 }
     0 <= other.spending.shortfall.units - bill.spending.shortfall.units <= forgone
       and every i in 0..bill.nights.size {
         bill.nights[i].rooms.shortfall_charge == other.nights[i].rooms.shortfall_charge
       }
   }
 
-  // Night by night, what a resale takes off the charge is what it's credited toward the minimum.
+  // Night by night, and before any complimentary rooms, what a resale takes off the charge is what
+  // it's credited toward the minimum.
   prove every night in contract.nights.entry_list() {
     owed.night_charge(contract, resold, night.key, night.value)
         + owed.night_credit(contract, resold, night.key, night.value)
