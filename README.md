@@ -1,6 +1,6 @@
 # Birthday Banquet Shrinks
 
-A library that prices a falling guest count against a venue's meal guarantee, spending minimum and reserved bedrooms, without charging twice for the same loss. It also shows which menu upgrades would cost nothing, because that money is owed anyway. It adds any service charges and tax, and sets deposits against the total. [NOTES.md](NOTES.md) says how it reads a contract where [SPEC.md](SPEC.md) is silent.
+A library that prices a falling guest count against a venue's meal guarantee, spending minimum and reserved bedrooms, without charging twice for the same loss. It also shows which menu upgrades would cost nothing, because that money is owed anyway. It takes off the hotel's complimentary rooms, adds any service charges and tax, and sets deposits against the total. [NOTES.md](NOTES.md) says how it reads a contract where [SPEC.md](SPEC.md) is silent.
 
 ## The command
 
@@ -54,6 +54,13 @@ On [its bill](examples/whole-cost/bill.txt) the coffee bar adds 91.92, which is 
       Paid           5,000.00
       Still to pay  10,353.84
 
+A hotel may give one room in ten for nothing. Add `"complimentary_one_in": 10` to the first contract, and June 12 gets one more line:
+
+      Rooms on 2027-06-12                13 x 149.00   1,937.00
+      Complimentary rooms on 2027-06-12   1 x 149.00    -149.00
+
+A complimentary room fills its place in the guarantee, but it carries no service or tax and doesn't count toward the minimum. So this party, which is under its minimum, has a larger spending shortfall and the same total. Empty rooms that cost the family a shortfall earn as used ones do, since an empty room must never raise the total. Check that the hotel agrees.
+
 The command exits with 1 if it refuses a file's contents, 2 for a wrong argument or a file that it can't read, and 3 if it can't write the bill.
 
 | The [contract](examples/contract.json) | |
@@ -62,6 +69,7 @@ The command exits with 1 if it refuses a file's contents, 2 for a wrong argument
 | `meals` | The number `booked`, the `price` of each, and the `deadlines` |
 | `nights` (optional) | For each date, the rooms `booked` and the `price` of each |
 | `room_deadlines` (optional) | The deadlines for every night's rooms |
+| `complimentary_one_in` (optional) | A whole number of 2 or more. With 10, every full ten rooms on a night earn one complimentary room, at that night's price. Rooms beyond the block count too, and what's left over doesn't carry to another night |
 | `minimum` (optional) | Its `amount`. Set `counts_hall` or `counts_rooms` to false to leave those out |
 | `upgrades` (optional) | For each name, a `per_meal` or a `flat` price |
 | `surcharges` (optional) | For any of `hall`, `food` and `rooms`, a `service` and a `tax` rate. Each is a percentage from 0 to 100 with up to three decimals, and defaults to 0. `service_is_taxed` defaults to true, and `on_spending_shortfall` to false |
@@ -79,7 +87,7 @@ Deadlines go in date order. Each has a `date` and its own `free` allowance, whic
 
 The guest list has no dated increase. A family whose guests come back takes the reduction out of the event.
 
-The bill's [JSON](examples/bill.json) always has `subtotal` (before surcharges), `surcharges`, `total`, `payments`, `paid`, `due` and `refund`. In `surcharges`, each of `hall`, `food` and `rooms` has its `service` and `tax` amounts, its `rates`, the `sum` that the service is on, and the amount that's `taxed`. The library's `Bill` has the same fields.
+The bill's [JSON](examples/bill.json) always has `subtotal` (after complimentary rooms, and before surcharges), `surcharges`, `total`, `payments`, `paid`, `due` and `refund`. In `surcharges`, each of `hall`, `food` and `rooms` has its `service` and `tax` amounts, its `rates`, the `sum` that the service is on, and the amount that's `taxed`. Each night's `rooms` has `complimentary`, the number, and `complimentary_credit`, their worth, which is never negative and isn't taken off `used_charge` or `shortfall_charge`. In `meals` both are always 0. The library's `Bill` has the same fields.
 
 ## The library
 
@@ -109,24 +117,26 @@ test "thirty guests drop out, and twenty go free" {
 For every contract and event that the library prices, where the total includes its surcharges:
 
 - **No loss is charged twice.** Uneaten meals count toward the minimum, and a guest who doesn't come or a room that's left empty never raises the total.
-- **A room that the family didn't use and the hotel resold is never a shortfall.** The shortfalls on rooms and on spending are just what they'd be if the family had slept in it.
+- **A room that the family didn't use and the hotel resold is never a shortfall.** The shortfalls on rooms and on spending are just what they'd be if the family had slept in it, except that the one on spending may be less, by at most the complimentary rooms that sleeping in it would have earned.
 - **Splitting a reduction gains nothing.** Several in one deadline period release exactly as much as one combined reduction.
 - **The family gets every free reduction, and no more.** No deadline releases more than its allowance, or any that weren't reported by then, and no other use of the allowances would release more.
 - **No room is released after its night.** A night never releases more rooms than the family had given up by then, and an event with a reduction that's dated after its night is refused.
 - **Telling the venue never costs more.** Reporting earlier never releases less, and having reported at least as many by each deadline never raises the total.
 - **Upgrades keep their names.** Each that was ordered is billed once, under its own name and at its own cost.
 - **An offer is kept.** Every upgrade that wasn't ordered is offered once, at its own cost, and ordering one raises the total by just the amount offered.
-- **Each surcharge is paid once, on its own group.** It's its rate of that group's charges on the bill, with the service for a tax if the contract says so, to the nearest cent with a half going up.
+- **The family gets every complimentary room that it has earned.** No full batch of a night's used rooms goes without one, at that night's price, and none is given without a full batch of used or short rooms. They change no release, room shortfall or credit for resold rooms.
+- **A complimentary room isn't money spent.** Its whole price is off the rooms that carry service and tax, and it doesn't count toward the minimum. It changes no other group's surcharges, and never raises the total.
+- **Each surcharge is paid once, on its own group.** It's its rate of that group's charges on the bill, less any complimentary rooms, with the service for a tax if the contract says so, to the nearest cent with a half going up.
 - **A room that the family didn't use and the hotel resold is never surcharged.** It isn't in the rooms' sum, and nothing that happens to the rooms changes the surcharges on the hall or the food.
 - **Payments settle the total.** Each is listed once, in date order, and counted. What's paid, plus what's due, less the refund, is the total, and there's never both something due and a refund. Payments change no shortfall, surcharge, total or offer.
-- **The bill adds up.** The total is the sum of its charges, and equals the formula in owed.stet. Its other figures, including its account of each deadline, are those that the contract and the event call for.
-- **The venue gets its due.** It's paid for every guaranteed meal, and every guaranteed room that it didn't resell. The subtotal, before surcharges, and the credit for resold rooms together reach the minimum, so the total alone may be under it. The credit is only for rooms of the block that were resold and that the family didn't use, so a room that it slept in never earns any.
+- **The bill adds up.** The total is the sum of its charges, less its complimentary rooms, and equals the formula in owed.stet. Its other figures, including its account of each deadline, are those that the contract and the event call for.
+- **The venue gets its due.** It's paid for every guaranteed meal, and every guaranteed room that it didn't resell or give as complimentary. The subtotal, before surcharges, and the credit for resold rooms together reach the minimum, so the total alone may be under it. The credit is only for rooms of the block that were resold and that the family didn't use, so a room that it slept in never earns any.
 
 The library's `price` never panics. It refuses an event only if that doesn't fit the contract, if the contract surcharges the spending shortfall while rooms count toward its minimum, or if an amount is over about 92 quadrillion, and the reason that it picks is a true one.
 
 Of the printed bill:
 
-- **The lines that are to be printed add up to the total,** and each ordered upgrade has a line with its name and its cost.
+- **The lines that are to be printed add up to the total,** with complimentary rooms taken off, and each ordered upgrade has a line with its name and its cost.
 - **The word that's picked for an offer is "nothing" just when it adds not a cent.** That it's printed beside the right upgrade is only tested.
 - **The line that's picked to end the payments is "Refund due" just when the family overpaid,** and otherwise "Still to pay", and it has the difference.
 - A run without `--json` that succeeds has printed the whole text that `statement.render` made for the bill, and nothing else.
@@ -137,7 +147,7 @@ They begin with a contract and an event that have already been read, and end bef
 
 | What | How |
 |-|-|
-| The rest of the printed bill: writing amounts as text, the labels, the tables and their Total row, the rates in the surcharges' lines, and the sections on payments, deadlines, resold rooms, spending and offers | On generated parties, every line is compared with a slow model's, and the printed amounts are added up. Examples fix the spacing, single cents and long names. A script adds up a bill of over 50,000 lines |
+| The rest of the printed bill: writing amounts and their signs as text, the labels, the counts and prices beside them, the tables and their Total row, the rates in the surcharges' lines, and the sections on payments, deadlines, resold rooms, spending and offers | On generated parties, every line is compared with a slow model's, and the printed amounts are added up. Examples fix the spacing, single cents and long names. A script adds up a bill of over 50,000 lines |
 | That payments on one date keep the event's order | An example, the slow model, and a script with 200,000 payments |
 | Reading the files, with their defaults and what's refused in them, and passing them to `price` unchanged | Examples |
 | The bill as JSON | Compared with [examples/bill.json](examples/bill.json) |
@@ -145,4 +155,4 @@ They begin with a contract and an event that have already been read, and end bef
 
 The formulas in the claims are this project's reading of the contract, which [NOTES.md](NOTES.md) gives. The slow model works out totals and offers in another way, but from the same reading.
 
-That counts and amounts aren't negative, that a percentage or a rate is from 0 to 100 and that deadlines are in order is checked at run time, when the values are read or built.
+That counts and amounts aren't negative, that a percentage or a rate is from 0 to 100, that `complimentary_one_in` is 2 or more and that deadlines are in order is checked at run time, when the values are read or built.
