@@ -114,45 +114,63 @@ test "thirty guests drop out, and twenty go free" {
 
 ## What's proved
 
-For every contract and event that the library prices, where the total includes its surcharges:
+These hold for every contract and event that the library prices. "The total" includes surcharges.
+
+Shortfalls:
 
 - **No loss is charged twice.** Uneaten meals count toward the minimum, and a guest who doesn't come or a room that's left empty never raises the total.
-- **A room that the family didn't use and the hotel resold is never a shortfall.** The shortfalls on rooms and on spending are just what they'd be if the family had slept in it, except that the one on spending may be less, by at most the complimentary rooms that sleeping in it would have earned.
+- **A room that the family didn't use and the hotel resold is never a shortfall.** The room shortfall is what it would be if the family had slept in that room. So is the spending shortfall, except that it may be lower, by at most the price of any complimentary rooms that sleeping there would have earned.
+- **The venue gets its guarantees.** It's paid for every guaranteed meal, and for every guaranteed room that isn't resold or complimentary. Resold rooms are taken to be guaranteed ones before released ones.
+- **The venue gets its minimum.** The subtotal, which is before surcharges, and the credit for resold rooms together reach it, so the total alone may be under it. That credit is only for rooms of the block that the family didn't use and the hotel resold, including released ones.
+
+Reductions:
+
 - **Splitting a reduction gains nothing.** Several in one deadline period release exactly as much as one combined reduction.
 - **The family gets every free reduction, and no more.** No deadline releases more than its allowance, or any that weren't reported by then, and no other use of the allowances would release more.
 - **No room is released after its night.** A night never releases more rooms than the family had given up by then, and an event with a reduction that's dated after its night is refused.
-- **Telling the venue never costs more.** Reporting earlier never releases less, and having reported at least as many by each deadline never raises the total.
+- **Telling the venue never costs more.** Reporting a reduction earlier never releases less. Reporting earlier, or reporting more, never raises the total.
+
+Upgrades:
+
 - **Upgrades keep their names.** Each that was ordered is billed once, under its own name and at its own cost.
 - **An offer is kept.** Every upgrade that wasn't ordered is offered once, at its own cost, and ordering one raises the total by just the amount offered.
-- **The family gets every complimentary room that it has earned.** No full batch of a night's used rooms goes without one, at that night's price, and none is given without a full batch of used or short rooms. They change no release, room shortfall or credit for resold rooms.
-- **A complimentary room isn't money spent.** Its whole price is off the rooms that carry service and tax, and it doesn't count toward the minimum. It changes no other group's surcharges, and never raises the total.
-- **Each surcharge is paid once, on its own group.** It's its rate of that group's charges on the bill, less any complimentary rooms, with the service for a tax if the contract says so, to the nearest cent with a half going up.
-- **A room that the family didn't use and the hotel resold is never surcharged.** It isn't in the rooms' sum, and nothing that happens to the rooms changes the surcharges on the hall or the food.
+
+Complimentary rooms:
+
+- **The family gets every one that it has earned.** With one in ten, every full ten rooms that it uses on a night earn one, at that night's price. An empty room counts toward the ten just when it costs the family a shortfall.
+- **They fill their place in the guarantee.** They change no release, room shortfall or credit for resold rooms.
+- **They aren't money spent.** They carry no service or tax, and don't count toward the minimum. They change no surcharge on the hall or the food, and never raise the total.
+
+Surcharges and payments:
+
+- **Each surcharge is paid once, on its own group:** the hall, the food or the rooms. It's rounded to the nearest cent, with a half going up. Service is taxed unless the contract says not, and the spending shortfall is surcharged, as food, only if the contract says so.
+- **A room that the family didn't use and the hotel resold is never surcharged.** Nothing that happens to the rooms changes the surcharges on the hall or the food, either.
 - **Payments settle the total.** Each is listed once, in date order, and counted. What's paid, plus what's due, less the refund, is the total, and there's never both something due and a refund. Payments change no shortfall, surcharge, total or offer.
-- **The bill adds up.** The total is the sum of its charges, less its complimentary rooms, and equals the formula in owed.stet. Its other figures, including its account of each deadline, are those that the contract and the event call for.
-- **The venue gets its due.** It's paid for every guaranteed meal, and every guaranteed room that it didn't resell or give as complimentary. The subtotal, before surcharges, and the credit for resold rooms together reach the minimum, so the total alone may be under it. The credit is only for rooms of the block that were resold and that the family didn't use, so a room that it slept in never earns any.
 
-The library's `price` never panics. It refuses an event only if that doesn't fit the contract, if the contract surcharges the spending shortfall while rooms count toward its minimum, or if an amount is over about 92 quadrillion, and the reason that it picks is a true one.
+The whole bill:
 
-Of the printed bill:
+- **The bill adds up.** The total is the sum of its charges, less its complimentary rooms. Every figure in the returned `Bill`, including its account of each deadline, is the one that the contract and the event call for.
+- **`price` never panics, and refuses only for a true reason.** Either the event doesn't fit the contract, as when it drops more guests than were booked, or the contract surcharges the spending shortfall while rooms count toward its minimum, or an amount is over about 92 quadrillion.
 
-- **The lines that are to be printed add up to the total,** with complimentary rooms taken off, and each ordered upgrade has a line with its name and its cost.
-- **The word that's picked for an offer is "nothing" just when it adds not a cent.** That it's printed beside the right upgrade is only tested.
-- **The line that's picked to end the payments is "Refund due" just when the family overpaid,** and otherwise "Still to pay", and it has the difference.
-- A run without `--json` that succeeds has printed the whole text that `statement.render` made for the bill, and nothing else.
+The printed bill, whose layout is only tested:
+
+- **Its lines add up to the total,** with complimentary rooms taken off, and each ordered upgrade has a line with its name and its cost.
+- **An offer is worded "nothing" just when it adds not a cent.**
+- **The closing line of the payments is "Refund due" just when the family overpaid.** Otherwise it's "Still to pay". Either way, its amount is the difference between the total and what was paid.
+- **The command prints all of it.** A run without `--json` that succeeds has printed the text that `statement.render` made for the bill, and nothing else.
 
 ## Where the proofs stop
 
-They begin with a contract and an event that have already been read, and end before the lines are laid out as text. So these are only tested:
+The proofs begin with a contract and an event that have already been read, and end before the lines are laid out as text. So these are only tested:
 
 | What | How |
 |-|-|
-| The rest of the printed bill: writing amounts and their signs as text, the labels, the counts and prices beside them, the tables and their Total row, the rates in the surcharges' lines, and the sections on payments, deadlines, resold rooms, spending and offers | On generated parties, every line is compared with a slow model's, and the printed amounts are added up. Examples fix the spacing, single cents and long names. A script adds up a bill of over 50,000 lines |
+| The rest of the printed bill: writing amounts and their signs as text, the labels, the counts and prices beside them, the tables and their Total row, that each amount or "nothing" stands beside the right name, the rates in the surcharges' lines, and the sections on payments, deadlines, resold rooms, spending and offers | On generated parties, every line is compared with a slow model's, and the printed amounts are added up. Examples fix the spacing, single cents and long names. A script adds up a bill of over 50,000 lines |
 | That payments on one date keep the event's order | An example, the slow model, and a script with 200,000 payments |
 | Reading the files, with their defaults and what's refused in them, and passing them to `price` unchanged | Examples |
 | The bill as JSON | Compared with [examples/bill.json](examples/bill.json) |
 | The wording of a refusal, and the exit codes | Examples, and a script for exit code 3 |
 
-The formulas in the claims are this project's reading of the contract, which [NOTES.md](NOTES.md) gives. The slow model works out totals and offers in another way, but from the same reading.
+What's proved is this project's reading of the contract, which [NOTES.md](NOTES.md) gives in words and owed.stet as formulas. The slow model works out totals and offers in another way, but from the same reading. A venue may read it differently. Above all, a hotel that gives complimentary rooms only for rooms that were slept in may bill more than the total here, and may charge for an upgrade that's shown as free.
 
 That counts and amounts aren't negative, that a percentage or a rate is from 0 to 100, that `complimentary_one_in` is 2 or more and that deadlines are in order is checked at run time, when the values are read or built.
