@@ -27,3 +27,23 @@ Each of these is what NOTES.md says, but could hurt a family. They use the ticke
 - Files given through a link or a pipe, a folder, the bill fed back as an event, and a full disk. The exit codes were as README.md says.
 - A caller in another project: contracts, events and bills survive a trip through JSON, generated parties print without a panic, and putting deadlines out of order is stopped.
 - Size: 300,000 nights, 400,000 upgrades or a million payments each take under a second. Time grows with deadlines times reductions, but it took 3,650 and a million to reach 10 s.
+
+## 2027-01-09, of 9972346 (a second look, at the same code)
+
+**No bug found.**
+
+### For the owner to decide
+The three points above still stand. These are further ones, with the same contract and no complimentary rooms. Unless they say otherwise, all 40 come and every room is used.
+
+1. **A room allowance that's a `count` is given again on every night.** With a room deadline on 2027-05-01 that frees a count of 4, drop 4 rooms from each night on 2027-04-01, and use 6 and 16. Eight are released, and the total is 6,000.00. A hotel that meant four room nights in all would bill 6,400.00 to 6,600.00, and a contract file can't say that. README.md only hints at it ("the deadlines for every night's rooms"), and NOTES.md says it only of a percentage. Is it meant? If so, they should say it of a count too.
+2. **A payment that isn't made yet counts as paid.** A family that copies in its schedule, 2,000 on 2027-01-05 and 5,000 on a date still to come (2099-06-01 was tried), sees `Paid 7,000.00` and `Still to pay 0.00`. NOTES.md allows any date. Should README.md say to enter only payments that have been made?
+3. **Two upgrades that each add "nothing" can cost money together.** With a minimum of 7,300 and a coffee bar at a flat 280, both it and the cake add nothing. Ordering both raises the total from 7,300.00 to 7,580.00. README.md warns of this, but the bill has only its heading, `Upgrades, each by itself`. Should the bill say so when its free upgrades together exceed the shortfall?
+
+### What was tried
+- **Old files.** 1,000 random parties each against builds from before complimentary rooms (9c3940a) and before surcharges (1560a7c). The printed bills were identical, and so was every JSON field that the old build had.
+- **Every field of the whole-cost example,** left out or replaced by each of 34 other values, 2,730 runs in all. Nothing of the wrong kind was accepted, and each answer was the same as 9c3940a's.
+- **8,000 spellings of an amount or a rate,** against exact arithmetic, with long runs of zeros, exponents and values past 64 and 128 bits. None was misread. An amount in quotes, such as `"1.50"`, is accepted unless it has an exponent.
+- **One change at a time** to 1,500 random parties that had surcharges and complimentary rooms. Each offer was kept. Shuffling the files' entries changed no total, and splitting reductions into ones changed no line. A resale or a larger allowance never raised the total, and another used room, a higher minimum or a larger `complimentary_one_in` never lowered it. The printed sections on meals, rooms and spending each added up.
+- **Dates and text.** Every pair of 15 dates from year 1 to 9999, with leap days, as a deadline or a night against a reduction, and as payments. A byte-order mark and CRLF are read. UTF-16, Latin-1, very deep nesting and a name that's repeated by way of an escape are refused. 1,500 menus whose names were made of quotes, backslashes and brackets came back unchanged in the JSON.
+- **A caller in another project,** which edited one contract between calls, and printed generated bills that `price` never made. `stet prove deps` passes there, and `stet release` passes in a fresh clone.
+- **Other large shapes:** 3,650 nights with 365 room deadlines, 200,000 payments in reverse order or all on one date, 50,000 names that are nearly alike, and a name of 100,000 letters. The slowest took about 2 s.
