@@ -26,6 +26,23 @@ spec fn is_as_earned(rooms: Settlement, one_in: OneIn?) -> Bool {
     and rooms.complimentary * batch <= rooms.used + rooms.short
 }
 
+// The complimentary rooms that carry no warning are those that a hotel would give if it counted
+// only the rooms that were slept in: no more, and no fewer.
+pub proof fn a_room_without_a_warning_was_earned_by_use(contract: Contract, event: Event) {
+  claim if price(contract, event) returns bill {
+    every night in bill.nights {
+      unwarned = night.rooms.complimentary - night.rooms.complimentary_from_shortfall
+      event.nights.get(night.date) is some(usage)
+        and is_earned_by(unwarned, usage.used, contract.complimentary_one_in)
+    }
+  }
+}
+
+spec fn is_earned_by(complimentary: Int, used: Int, one_in: OneIn?) -> Bool {
+  batch = one_in else return complimentary == 0
+  complimentary * batch <= used < (complimentary + 1) * batch
+}
+
 // Beside the bill that the family would get if the contract gave none, their whole worth is off the
 // rooms that are surcharged and off what counts as spent, and the total is no higher.
 pub proof fn a_complimentary_room_is_not_money_spent(contract: Contract, event: Event) {

@@ -26,6 +26,8 @@ pub data Settlement {
   shortfall_charge: Money,
   complimentary: Count = 0,         // Only rooms ever are.
   complimentary_credit: Money = 0,  // their worth, which comes off the two charges
+  // Those of `complimentary` that the used rooms alone wouldn't earn, so a hotel may not give them.
+  complimentary_from_shortfall: Count = 0,
 }
 
 // More rooms were resold than the block ever had.

@@ -115,16 +115,16 @@ fn model_billed(line: Line, calendar: Calendar, resold: Int) -> Int {
   billed
 }
 
-// Goes through the rooms that were used, and then the empty ones if they cost anything. The last of
-// each full batch is complimentary.
-fn model_complimentary(party: Party, stay: Stay) -> Int {
-  batch = party.one_in else return 0
-  var earned = 0, toward_next = 0
+// Numbers the rooms that were used, and then the empty ones if they cost anything. The last of each
+// full batch is complimentary, and these are their numbers.
+fn model_complimentary(party: Party, stay: Stay) -> List<Int> {
+  batch = party.one_in else return []
+  var earned = List<Int>(), toward_next = 0
   for room in 1..=model_billed(stay.line, party.room_calendar, stay.rooms_resold()) {
     if room > stay.line.used and stay.line.cents == 0 { break }
     toward_next += 1
     if toward_next == batch {
-      earned += 1
+      earned.push(room)
       toward_next = 0
     }
   }
@@ -135,7 +135,7 @@ fn model_complimentary(party: Party, stay: Stay) -> Int {
 // What's paid for one night's rooms.
 fn model_rooms(party: Party, stay: Stay) -> Int {
   billed = model_billed(stay.line, party.room_calendar, stay.rooms_resold())
-  (billed - model_complimentary(party, stay)) * stay.line.cents
+  (billed - model_complimentary(party, stay).size) * stay.line.cents
 }
 
 // What's paid before any spending shortfall, and how much of the minimum is still to be met.
@@ -273,6 +273,12 @@ fn model_statement(party: Party) -> List<Text> {
       party.room_calendar,
       stay.rooms_resold(),
     )
+
+    doubtful = model_complimentary(party, stay).count(room => room > stay.line.used)
+    if doubtful != 0 {
+      price = dollars(stay.line.cents)
+      lines.push("Complimentary only if the hotel counts the shortfall: {doubtful} x {price}")
+    }
   }
 
   lines + model_minimum(party) + model_offers(party)
@@ -300,7 +306,7 @@ fn model_charges(party: Party) -> List<Text> {
       lines.push("Room shortfall on 2027-03-{20 + i} {times(empty, stay.line.cents)}")
     }
 
-    earned = model_complimentary(party, stay)
+    earned = model_complimentary(party, stay).size
     if earned != 0 {
       sign = if stay.line.cents == 0 { "" } else { "-" }
       lines.push("Complimentary rooms on 2027-03-{20 + i} {times(earned, stay.line.cents, sign)}")

@@ -25,7 +25,8 @@
     "used_charge": 5980.00,
     "shortfall_charge": 585.00,
     "complimentary": 0,
-    "complimentary_credit": 0.00
+    "complimentary_credit": 0.00,
+    "complimentary_from_shortfall": 0
   },
   "upgrades": [
     {
@@ -56,7 +57,8 @@
         "used_charge": 903.00,
         "shortfall_charge": 258.00,
         "complimentary": 0,
-        "complimentary_credit": 0.00
+        "complimentary_credit": 0.00,
+        "complimentary_from_shortfall": 0
       }
     },
     {
@@ -80,7 +82,8 @@
         "used_charge": 1937.00,
         "shortfall_charge": 0.00,
         "complimentary": 0,
-        "complimentary_credit": 0.00
+        "complimentary_credit": 0.00,
+        "complimentary_from_shortfall": 0
       }
     }
   ],
