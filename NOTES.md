@@ -1,7 +1,7 @@
 # Notes
 
 ## Open questions
-Should an empty room that we pay for help to earn a complimentary one? The ticket counts only the rooms that we use, but that breaks rule 8. With one in ten, a full block of ten costs nine rooms. If one guest stayed home, we'd pay for nine used and one short, which is ten. So rule 8 is kept, and a night's room shortfall earns as used rooms do. That differs from the ticket only on a night whose shortfall completes another ten, and there the hotel may bill more than we show. If only used rooms should earn, rule 8 needs an exception.
+None.
 
 ## Rules that always hold
 1. We're never charged twice for the same loss. Meals that we paid for but didn't eat count toward the spending minimum, and so do empty bedrooms if bedrooms count at all.
@@ -15,6 +15,7 @@ Should an empty room that we pay for help to earn a complimentary one? The ticke
 9. We pay each surcharge once, on its own group's charges alone, and never on a room that we didn't use and the hotel resold.
 10. What we paid, plus what's still to pay, less any refund, is the total. We never both owe and get a refund.
 11. We get every complimentary room that we've earned, and pay no service or tax on it. The printed lines, with these taken off, add up to the total.
+12. A complimentary room that carries no warning was earned by rooms that we used.
 
 ## Other rules
 - The hall and the bedrooms count toward the spending minimum, as well as the food. A contract with a minimum on food and drink alone can leave either out.
@@ -32,6 +33,7 @@ Should an empty room that we pay for help to earn a complimentary one? The ticke
 - The bill's `resold` is the number entered. When fewer count, the night's printed line says so, as in `5 resold (3 counted)`, whether or not rooms count toward the minimum.
 - A night has one rate, and an empty room is charged at all of it.
 - With a `complimentary_one_in` of 10, every full ten rooms that we use or pay for as a shortfall on a night earn one complimentary room, at that night's price. Rooms beyond the block count too, released and resold ones don't, and what's left over doesn't carry to another night.
+- Empty rooms that we pay for earn complimentary ones, as rule 8 needs, though a hotel may count only rooms slept in. When a night has more than its used rooms alone would earn, its section ends with a warning that gives the difference and the night's price.
 - On a night that's priced at 0, only used rooms earn, since an empty one can't raise the total there. On any other the shortfall earns even if the minimum takes the saving back, so that ordering an upgrade never changes a night's lines.
 - A complimentary room changes no release, room shortfall or resale credit. Its price comes off the subtotal, and doesn't count toward the minimum, so it may come back as a spending shortfall.
 - `complimentary_one_in` is written like any count, so `10.0`, `"10"` and `null` are refused.

@@ -59,7 +59,11 @@ A hotel may give one room in ten for nothing. Add `"complimentary_one_in": 10` t
       Rooms on 2027-06-12                13 x 149.00   1,937.00
       Complimentary rooms on 2027-06-12   1 x 149.00    -149.00
 
-A complimentary room fills its place in the guarantee, but it carries no service or tax and doesn't count toward the minimum. So this party, which is under its minimum, has a larger spending shortfall and the same total. Empty rooms that cost the family a shortfall earn as used ones do, since an empty room must never raise the total. Check that the hotel agrees.
+A complimentary room fills its place in the guarantee, but it carries no service or tax and doesn't count toward the minimum. So this party, which is under its minimum, has a larger spending shortfall and the same total.
+
+Empty rooms that cost the family a shortfall earn as used ones do, since an empty room must never raise the total. But a hotel may count only the rooms that were slept in. So when a night has more complimentary rooms than its used rooms alone would earn, its own section ends with the difference and the night's price. If you see this line, check that the hotel agrees:
+
+      Complimentary only if the hotel counts the shortfall: 2 x 150.00
 
 The command exits with 1 if it refuses a file's contents, 2 for a wrong argument or a file that it can't read, and 3 if it can't write the bill.
 
@@ -87,7 +91,7 @@ Deadlines go in date order. Each has a `date` and its own `free` allowance, whic
 
 The guest list has no dated increase. A family whose guests come back takes the reduction out of the event.
 
-The bill's [JSON](examples/bill.json) always has `subtotal` (after complimentary rooms, and before surcharges), `surcharges`, `total`, `payments`, `paid`, `due` and `refund`. In `surcharges`, each of `hall`, `food` and `rooms` has its `service` and `tax` amounts, its `rates`, the `sum` that the service is on, and the amount that's `taxed`. Each night's `rooms` has `complimentary`, the number, and `complimentary_credit`, their worth, which is never negative and isn't taken off `used_charge` or `shortfall_charge`. In `meals` both are always 0. The library's `Bill` has the same fields.
+The bill's [JSON](examples/bill.json) always has `subtotal` (after complimentary rooms, and before surcharges), `surcharges`, `total`, `payments`, `paid`, `due` and `refund`. In `surcharges`, each of `hall`, `food` and `rooms` has its `service` and `tax` amounts, its `rates`, the `sum` that the service is on, and the amount that's `taxed`. Each night's `rooms` has `complimentary`, the number, and `complimentary_credit`, their worth, which is never negative and isn't taken off `used_charge` or `shortfall_charge`. It also has `complimentary_from_shortfall`, the number in the night's warning, or 0 if there's none. In `meals` all three are always 0. The library's `Bill` has the same fields.
 
 ## The library
 
@@ -138,6 +142,7 @@ Upgrades:
 Complimentary rooms:
 
 - **The family gets every one that it has earned.** With one in ten, every full ten rooms that it uses on a night earn one, at that night's price. An empty room counts toward the ten just when it costs the family a shortfall.
+- **Those that the hotel may not give are counted apart.** A night's `complimentary`, less its `complimentary_from_shortfall`, is just what the rooms that the family used would earn by themselves.
 - **They fill their place in the guarantee.** They change no release, room shortfall or credit for resold rooms.
 - **They aren't money spent.** They carry no service or tax, and don't count toward the minimum. They change no surcharge on the hall or the food, and never raise the total.
 
@@ -165,12 +170,12 @@ The proofs begin with a contract and an event that have already been read, and e
 
 | What | How |
 |-|-|
-| The rest of the printed bill: writing amounts and their signs as text, the labels, the counts and prices beside them, the tables and their Total row, that each amount or "nothing" stands beside the right name, the rates in the surcharges' lines, and the sections on payments, deadlines, resold rooms, spending and offers | On generated parties, every line is compared with a slow model's, and the printed amounts are added up. Examples fix the spacing, single cents and long names. A script adds up a bill of over 50,000 lines |
+| The rest of the printed bill: writing amounts and their signs as text, the labels, the counts and prices beside them, the tables and their Total row, that each amount or "nothing" stands beside the right name, the rates in the surcharges' lines, and the sections on payments, deadlines, resold rooms, spending and offers, with the warnings in them | On generated parties, every line is compared with a slow model's, and the printed amounts are added up. Examples fix the spacing, single cents and long names. A script adds up a bill of over 50,000 lines |
 | That payments on one date keep the event's order | An example, the slow model, and a script with 200,000 payments |
 | Reading the files, with their defaults and what's refused in them, and passing them to `price` unchanged | Examples |
 | The bill as JSON | Compared with [examples/bill.json](examples/bill.json) |
 | The wording of a refusal, and the exit codes | Examples, and a script for exit code 3 |
 
-What's proved is this project's reading of the contract, which [NOTES.md](NOTES.md) gives in words and owed.stet as formulas. The slow model works out totals and offers in another way, but from the same reading. A venue may read it differently. Above all, a hotel that gives complimentary rooms only for rooms that were slept in may bill more than the total here, and may charge for an upgrade that's shown as free.
+What's proved is this project's reading of the contract, which [NOTES.md](NOTES.md) gives in words and owed.stet as formulas. The slow model works out totals and offers in another way, but from the same reading. A venue may read it differently. Above all, where a night has the warning about complimentary rooms, a hotel that counts only rooms slept in may bill more than the total here, and may charge for an upgrade that's shown as free.
 
 That counts and amounts aren't negative, that a percentage or a rate is from 0 to 100, that `complimentary_one_in` is 2 or more and that deadlines are in order is checked at run time, when the values are read or built.

@@ -96,7 +96,7 @@ pub fn settle(guarantee: Guarantee, usage: Usage, one_in: OneIn? = none) -> Sett
   // A shortfall that costs anything earns too, or one empty room could lose a complimentary one
   // and so raise the total.
   earning = if guarantee.price > 0 { usage.used + short } else { usage.used }
-  complimentary = if one_in is some(rooms) { earning / rooms } else { 0 }
+  complimentary = earned_by(earning, one_in)
 
   Settlement {
     booked: guarantee.booked,
@@ -111,7 +111,12 @@ pub fn settle(guarantee: Guarantee, usage: Usage, one_in: OneIn? = none) -> Sett
     shortfall_charge: money.times(guarantee.price, short),
     complimentary,
     complimentary_credit: money.times(guarantee.price, complimentary),
+    complimentary_from_shortfall: complimentary - earned_by(usage.used, one_in),
   }
+}
+
+fn earned_by(rooms: Count, one_in: OneIn?) -> Count {
+  if one_in is some(batch) { rooms / batch } else { 0 }
 }
 
 // Every count and charge in the settlement is the one that the guarantee calls for.
@@ -133,6 +138,8 @@ pub spec fn settles(
     and settlement.shortfall_charge.units == guarantee.price.units * settlement.short
     and settlement.complimentary == complimentary_count(guarantee, usage, one_in)
     and settlement.complimentary_credit.units == guarantee.price.units * settlement.complimentary
+    and settlement.complimentary - settlement.complimentary_from_shortfall
+      == if one_in is some(batch) { usage.used / batch } else { 0 }
 }
 
 // The hotel can have resold only the rooms of the block that the family didn't use.

@@ -184,7 +184,7 @@ pub proof fn the_closing_line_settles_up(contract: Contract, event: Event) {
   }
 }
 
-// Shows how the booking came down to the shortfall, a deadline at a time.
+// Shows how the booking came down to the shortfall, a deadline at a time, and what that earned.
 fn guarantee(title: Str, settlement: Settlement) -> Text {
   var body = "{settlement.booked} booked\n", earlier = 0
   for period in settlement.periods {
@@ -200,7 +200,12 @@ fn guarantee(title: Str, settlement: Settlement) -> Text {
     body.add(if counted < settlement.resold { " ({counted} counted), " } else { ", " })
   }
 
-  body.add("{settlement.short} short")
+  body.add("{settlement.short} short\n")
+  if settlement.complimentary_from_shortfall > 0 {
+    body.add("Complimentary only if the hotel counts the shortfall: ")
+    body.add("{settlement.complimentary_from_shortfall} x {shown(settlement.price)}\n")
+  }
+
   section(title, body)
 }
 

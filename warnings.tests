@@ -34,9 +34,13 @@ fn giving_one_in(rooms: OneIn) -> Contract {
   Contract { ..contract(), complimentary_one_in: rooms }
 }
 
+fn from_shortfall(bill: Bill) -> List<Int> {
+  bill.nights.map(night => night.rooms.complimentary_from_shortfall)
+}
+
 test "a night warns of complimentary rooms that only its shortfall earned" {
   bill = price(giving_one_in(10), event(Usage { used: 0 }, Usage { used: 0 }))
-  expect bill.total == 6600
+  expect bill.total == 6600 and from_shortfall(bill) == [1, 2]
   expect section(bill, "Rooms on 2027-06-11") == [
     "10 booked",
     "10 guaranteed, 0 used, 10 short",
@@ -49,6 +53,7 @@ test "a night warns of complimentary rooms that only its shortfall earned" {
 test "the warning leaves out the complimentary rooms that used rooms earned" {
   bill = price(giving_one_in(10), event(second: Usage { used: 15 }))
   expect bill.total == 6600 and bill.nights[1].rooms.complimentary == 2
+  expect from_shortfall(bill) == [0, 1]
   expect section(bill, "Rooms on 2027-06-11").last() == "10 guaranteed, 10 used, 0 short"
   expect section(bill, "Rooms on 2027-06-12").last()
     == "Complimentary only if the hotel counts the shortfall: 1 x 150.00"
@@ -57,6 +62,7 @@ test "the warning leaves out the complimentary rooms that used rooms earned" {
 test "a shortfall that earned nothing gets no warning" {
   bill = price(giving_one_in(12), event(second: Usage { used: 15 }))
   expect bill.total == 6850 and bill.nights[1].rooms.complimentary == 1
+  expect from_shortfall(bill) == [0, 0]
   expect section(bill, "Rooms on 2027-06-12").last() == "20 guaranteed, 15 used, 5 short"
 }
 
@@ -65,4 +71,5 @@ test "nor does a shortfall on a night that's priced at 0" {
   free_night.nights[june(11)] = Block { booked: 10, price: 0 }
   bill = price(free_night, event(Usage { used: 9 }))
   expect bill.total == 5700 and not statement.render(bill).contains("only if")
+  expect from_shortfall(bill) == [0, 0]
 }

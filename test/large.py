@@ -85,9 +85,15 @@ contract["complimentary_one_in"] = 7
 write_files()
 total -= 1000 * 51 * 100 * 9 // 8
 
-lines = subprocess.check_output(command, text=True).split("\n\n")[0].splitlines()
+sections = [part.splitlines() for part in subprocess.check_output(command, text=True).split("\n\n")]
+lines = sections[0]
 amounts = [decimal.Decimal(line.split()[-1].replace(",", "")) for line in lines[1:]]
 assert sum(amounts[:-1]) == amounts[-1] == total
 assert [line.split() for line in lines if "Complimentary" in line] == [
     f"Complimentary rooms on {day(n)} 51 x 100.00 -5,100.00".split() for n in range(1000)
+]
+
+# The 300 rooms that were used would earn only 42 of those.
+assert [lines[-1] for lines in sections if lines[0].startswith("Rooms on")] == 1000 * [
+    "  Complimentary only if the hotel counts the shortfall: 9 x 100.00"
 ]
