@@ -1,9 +1,11 @@
 // What the bill says where its total alone would give a family the wrong idea.
 import ./banquet { Bill, price }
-import ./booking { Block, Contract, Event }
+import ./booking { Block, Contract, Event, Minimum }
 import ./guarantees { Guarantee, OneIn, Usage }
+import ./money { Amount, Money }
 import ./samples { june }
 import ./statement
+import ./surcharges { Rates, Surcharges }
 import ./upgrades { Upgrade }
 
 // With every room used, it comes to 1,000 + 2,000 + 1,000 + 3,000.
@@ -72,4 +74,84 @@ test "nor does a shortfall on a night that's priced at 0" {
   bill = price(free_night, event(Usage { used: 9 }))
   expect bill.total == 5700 and not statement.render(bill).contains("only if")
   expect from_shortfall(bill) == [0, 0]
+}
+
+fn with_coffee_bar(minimum: Money) -> Contract {
+  var changed = Contract { ..contract(), minimum: Minimum { amount: minimum } }
+  changed.upgrades["coffee bar"] = Upgrade.flat(280)
+  changed
+}
+
+fn ordering(names: [Str]) -> Event {
+  Event { ..event(), upgrades: Set.of(names.map(name => "{name}")) }
+}
+
+fn extras_of(bill: Bill) -> List<Money> { bill.offers.map(offer => offer.extra) }
+
+fn upgrades_end(bill: Bill) -> Text? { section(bill, "Upgrades, each by itself").last() }
+
+test "the bill ends with what the free upgrades would add together" {
+  bill = price(with_coffee_bar(7300), event())
+  expect bill.total == 7300
+  expect price(with_coffee_bar(7300), ordering(["cake", "coffee bar"])).total == 7580
+  expect statement.render(bill).ends_with("""
+    Upgrades, each by itself
+                   Price  Adds to the bill
+      cake        300.00           nothing
+      coffee bar  280.00           nothing
+      Together, those that add nothing would add 280.00
+
+    """)
+}
+
+test "it warns of a single cent, but not if they're free together too" {
+  over = price(with_coffee_bar(7579.99), event())
+  expect upgrades_end(over) == "Together, those that add nothing would add 0.01"
+
+  within = price(with_coffee_bar(7580), event())
+  expect upgrades_end(within) == "coffee bar  280.00           nothing"
+}
+
+test "an upgrade that's been ordered isn't among the free ones" {
+  bill = price(with_coffee_bar(7300), ordering(["cake"]))
+  expect upgrades_end(bill) == "coffee bar  280.00            280.00"
+}
+
+test "the warning includes surcharges, and leaves out an upgrade that isn't free" {
+  var served = Contract {
+    ..with_coffee_bar(0),
+    minimum: Minimum { amount: 3300, counts_rooms: false },
+    surcharges: Surcharges { food: Rates { service: 20 }, on_spending_shortfall: true },
+  }
+
+  served.upgrades["prime rib"] = Upgrade.per_meal(10)
+  bill = price(served, event())
+  expect bill.total == 7760 and extras_of(bill) == [0, 0, 120]
+  expect upgrades_end(bill) == "Together, those that add nothing would add 336.00"
+}
+
+// A party with nothing but a minimum, and a menu of `count` upgrades at one price.
+fn only_upgrades(count: Int, cost: Money, minimum: Money, food: Rates = Rates {}) -> Bill {
+  var menu_only = Contract {
+    hall: 0,
+    meals: Guarantee { booked: 0, price: 0, deadlines: [] },
+    minimum: Minimum { amount: minimum },
+    surcharges: Surcharges { food },
+  }
+
+  for i in 0..count { menu_only.upgrades["{i}"] = Upgrade.flat(cost) }
+  price(menu_only, Event { attended: 0 })
+}
+
+test "taxes that each round to nothing may come to a cent, however large the shortfall" {
+  bill = only_upgrades(2, cost: 0.04, minimum: 1000, food: Rates { tax: 10 })
+  expect extras_of(bill) == [0, 0]
+  expect upgrades_end(bill) == "Together, those that add nothing would add 0.01"
+}
+
+test "the bill is refused if what they'd add together is too large, but not if just their prices are" {
+  largest: Money = Amount.units(Int.max_value())
+  expect upgrades_end(only_upgrades(2, cost: largest, minimum: largest))
+    == "Together, those that add nothing would add 92,233,720,368,547,758.07"
+  expect only_upgrades(3, cost: largest, minimum: largest) fails :too_large
 }
