@@ -56,7 +56,8 @@ pub data Bill is Json {
   paid: Money,
   due: Money,
   refund: Money,
-  offers: List<Offer>,  // each upgrade that wasn't ordered
+  offers: List<Offer>,           // each upgrade that wasn't ordered
+  free_offers_extra: Money = 0,  // what the total would rise by if every free offer were ordered
 }
 
 pub data Night { date: Date, rooms: Settlement }

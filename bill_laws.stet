@@ -211,6 +211,22 @@ pub proof fn an_offer_is_kept(contract: Contract, before: Event, offer: Offer, a
   }
 }
 
+// Ordering every upgrade that adds nothing raises the bill by just what it warned of.
+pub proof fn free_offers_add_only_what_was_warned_of(
+  contract: Contract,
+  before: Event,
+  after: Event,
+) {
+  require identical(after, Event { ..before, upgrades: after.upgrades })
+
+  claim if price(contract, before) returns bill and price(contract, after) returns upgraded {
+    free = bill.offers.filter(offer => offer.extra.units == 0).map(offer => offer.name)
+    if is_permutation(after.upgrades.keys(), before.upgrades.keys() + free) {
+      upgraded.total.units == bill.total.units + bill.free_offers_extra.units
+    }
+  }
+}
+
 pub spec fn differ_only_in_rooms(a: Event, b: Event) -> Bool {
   identical(b, Event { ..a, nights: b.nights })
 }

@@ -240,6 +240,16 @@ fn model_extra(party: Party, i: Int) -> Int {
   model_total(upgraded, party.minimum()) - model_total(party, party.minimum())
 }
 
+// What it would rise by if the party ordered every treat that adds nothing.
+fn model_free_extra(party: Party) -> Int {
+  var upgraded = copy party
+  for i, edit treat in upgraded.treats {
+    if model_extra(party, i) == 0 { treat.is_ordered = true }
+  }
+
+  model_total(upgraded, party.minimum()) - model_total(party, party.minimum())
+}
+
 // Each payment's day and cents, in the order that they're entered.
 fn Party.payments(self) -> List<(Int, Int)> {
   var made = @deposits.map(deposit => (Int(deposit.day), Int(deposit.cents)))
@@ -383,6 +393,11 @@ fn model_offers(party: Party) -> List<Text> {
     lines.push("{i} {dollars(model_cost(party, treat))} {added}")
   }
 
+  together = model_free_extra(party)
+  if together != 0 {
+    lines.push("Together, those that add nothing would add {dollars(together)}")
+  }
+
   lines
 }
 
@@ -492,6 +507,7 @@ test "the total and the offers agree with the model" (party: Party) {
   }
 
   expect bill.offers.map(offer => (offer.name, offer.extra.units)) == expected
+  expect bill.free_offers_extra.units == model_free_extra(party)
 }
 
 // The other tests have their nights after every deadline and reduction. Here they're among them.

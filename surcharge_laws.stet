@@ -72,6 +72,7 @@ pub proof fn paying_changes_nothing_owed(contract: Contract, unpaid: Event, paid
       and bill.subtotal == other.subtotal
       and bill.surcharges == other.surcharges
       and bill.total == other.total
+      and bill.free_offers_extra == other.free_offers_extra
       and every offer in bill.offers {
         every same in other.offers {
           if same.name == offer.name { same == offer }

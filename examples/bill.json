@@ -147,5 +147,6 @@
       "cost": 280.00,
       "extra": 0.00
     }
-  ]
+  ],
+  "free_offers_extra": 0.00
 }
