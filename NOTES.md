@@ -8,7 +8,7 @@ None.
 2. A room that we didn't use and that the hotel resold is never charged to us as a shortfall, on rooms or on spending.
 3. Several small reductions never get more free allowance than one combined reduction in the same deadline period.
 4. We get every free reduction that the contract allows and no more, and telling the venue earlier never gets us less.
-5. An upgrade that's shown as free adds nothing to the bill, surcharges included, and any other adds just what's shown, to the cent.
+5. An upgrade that's shown as free adds nothing to the bill by itself, surcharges included, and any other adds just what's shown, to the cent.
 6. The bill adds up to the cent, as it's printed too, with each charge under its own name, and the venue gets its guarantees and its minimum, from us or from rooms of our block that we didn't use and that it resold. A complimentary room fills its place in a guarantee, but not in the minimum.
 7. No room is released by a reduction made after its night.
 8. An absent guest, an empty room or telling the venue earlier never raises the total, surcharges included.
@@ -16,6 +16,7 @@ None.
 10. What we paid, plus what's still to pay, less any refund, is the total. We never both owe and get a refund.
 11. We get every complimentary room that we've earned, and pay no service or tax on it. The printed lines, with these taken off, add up to the total.
 12. A complimentary room that carries no warning was earned by rooms that we used.
+13. If we order every upgrade that's shown as adding nothing, the total rises by just what the bill warned of, and by nothing if it gave no warning.
 
 ## Other rules
 - The hall and the bedrooms count toward the spending minimum, as well as the food. A contract with a minimum on food and drink alone can leave either out.
@@ -45,7 +46,7 @@ None.
 - That setting is refused, whatever the rates, if the contract has a night, and a minimum above zero toward which rooms count. Giving up a room could then raise the bill.
 - An offer's price is the menu's. What it adds is the whole rise in the total, which may be more than its price, and it's free only when that's zero.
 - Payments may have any dates, and identical ones both count. They change no charge, offer or total, and don't count toward the minimum. What's overpaid is refunded.
-- A bill is refused as too large if an amount that it shows is, including what was paid in all, what an offer adds and a night's charges before its complimentary rooms.
+- A bill is refused as too large if an amount that it shows is, including what was paid in all, what an offer adds, what the free ones add together and a night's charges before its complimentary rooms.
 - An event is refused if it drops or resells more than was booked, leaves out one of the contract's nights, or names a night or an upgrade that the contract doesn't have.
 - An event is refused if one of a night's reductions is dated after that night, whatever its number and the deadlines. One on the night itself is accepted, and a room deadline may fall after a night. Guest reductions may have any date.
 - A file with an unknown field, or with a night or an upgrade named twice, is refused.

@@ -16,7 +16,11 @@ The first run prints [examples/bill.txt](examples/bill.txt), which ends:
       prime rib        1,414.00            715.40
       late coffee bar    280.00           nothing
 
-Upgrades share the spending shortfall, so two that are each free may not be free together. Order one, and run it again.
+Upgrades share the spending shortfall, and their surcharges are rounded as one sum, so two that are each free may not be free together. When ordering every one that adds nothing would raise the total, the section ends with that rise, surcharges included:
+
+      Together, those that add nothing would add 280.00
+
+To price any other choice, order it and run the command again.
 
 Here is the same party with surcharges and payments:
 
@@ -91,7 +95,7 @@ Deadlines go in date order. Each has a `date` and its own `free` allowance, whic
 
 The guest list has no dated increase. A family whose guests come back takes the reduction out of the event.
 
-The bill's [JSON](examples/bill.json) always has `subtotal` (after complimentary rooms, and before surcharges), `surcharges`, `total`, `payments`, `paid`, `due` and `refund`. In `surcharges`, each of `hall`, `food` and `rooms` has its `service` and `tax` amounts, its `rates`, the `sum` that the service is on, and the amount that's `taxed`. Each night's `rooms` has `complimentary`, the number, and `complimentary_credit`, their worth, which is never negative and isn't taken off `used_charge` or `shortfall_charge`. It also has `complimentary_from_shortfall`, the number in the night's warning, or 0 if there's none. In `meals` all three are always 0. The library's `Bill` has the same fields.
+The bill's [JSON](examples/bill.json) always has `subtotal` (after complimentary rooms, and before surcharges), `surcharges`, `total`, `payments`, `paid`, `due` and `refund`. Beside `offers` it has `free_offers_extra`, which is what those that add nothing would add together, or 0.00. In `surcharges`, each of `hall`, `food` and `rooms` has its `service` and `tax` amounts, its `rates`, the `sum` that the service is on, and the amount that's `taxed`. Each night's `rooms` has `complimentary`, the number, and `complimentary_credit`, their worth, which is never negative and isn't taken off `used_charge` or `shortfall_charge`. It also has `complimentary_from_shortfall`, the number in the night's warning, or 0 if there's none. In `meals` all three are always 0. The library's `Bill` has the same fields.
 
 ## The library
 
@@ -138,6 +142,7 @@ Upgrades:
 
 - **Upgrades keep their names.** Each that was ordered is billed once, under its own name and at its own cost.
 - **An offer is kept.** Every upgrade that wasn't ordered is offered once, at its own cost, and ordering one raises the total by just the amount offered.
+- **Free upgrades hide no cost together.** Ordering every one that adds nothing raises the total by just the bill's `free_offers_extra`.
 
 Complimentary rooms:
 

@@ -11,7 +11,7 @@ import ./owed
 import ./payments { Balance, paid_cents }
 import ./reductions { ReducedBelowZero }
 import ./surcharges { FoodTab, levies }
-import ./upgrades { NotOnMenu, bills_order, upgrade_cost }
+import ./upgrades { NotOnMenu, bills_order, free_cents, upgrade_cost }
 
 // What a caller needs to write a contract and an event, and to read a bill.
 pub type Block = booking.Block
@@ -161,6 +161,10 @@ pub fn price(contract: Contract, event: Event) -> Bill fails Refusal {
     }
   }
 
+  claim if succeeds {
+    result.free_offers_extra.units == owed.free_extra(contract, event)
+  }
+
   // Every payment is listed and counted, and the family never both owes and gets a refund.
   claim if succeeds { is_permutation(result.payments, event.payments) }
   claim if succeeds {
@@ -291,6 +295,9 @@ fn work_out(contract: Contract, event: Event) -> Bill {
   }
 
   Balance { paid, due, refund } = payments.balance(total, event.payments)
+  offers = upgrades.offers(contract.upgrades, event.upgrades, billed_meals, tab)
+  proof free_offers_cost(contract, event, offers)
+  prove surcharges.rise_cents(tab, free_cents(offers)) == owed.free_extra(contract, event)
 
   Bill {
     hall: contract.hall,
@@ -306,8 +313,21 @@ fn work_out(contract: Contract, event: Event) -> Bill {
     paid,
     due,
     refund,
-    offers: upgrades.offers(contract.upgrades, event.upgrades, billed_meals, tab),
+    offers,
+    free_offers_extra: upgrades.free_offers_extra(offers, tab),
   }
+}
+
+internal proof fn free_offers_cost(contract: Contract, event: Event, offers: [Offer]) {
+  require offers.map(offer => offer.name)
+    == contract.upgrades.keys().filter(name => not event.upgrades.has(name))
+  require every offer in offers {
+    offer.cost.units
+        == upgrade_cost(contract.upgrades, offer.name, owed.billed_meals(contract, event))
+      and offer.extra.units == owed.extra(contract, event, offer.name)
+  }
+
+  claim free_cents(offers) == owed.free_cost(contract, event)
 }
 
 // `resale` is what the resold rooms that count are worth at the contract's prices.

@@ -1,13 +1,13 @@
 // Rules about whole bills, most of which compare two events under one contract. They're worded as
 // the harm that must never come to a family or a venue, and not as the way a bill is worked out.
 import time { Date }
-import ./banquet { credited, price }
+import ./banquet { credited, free_offers_cost, price }
 import ./booking { Block, Contract, Event }
 import ./guarantees { Usage }
 import ./owed
 import ./reductions { Count, Deadline, Reduction, released_by, reported_by }
 import ./surcharges { less_carries_no_more }
-import ./upgrades { Offer }
+import ./upgrades { Offer, free_cents, order_cost, upgrade_cost }
 
 // If an uneaten meal were charged again as a spending shortfall, a no-show would raise the bill.
 pub proof fn an_empty_chair_never_costs_more(contract: Contract, event: Event, attended: Count) {
@@ -225,6 +225,38 @@ pub proof fn free_offers_add_only_what_was_warned_of(
       upgraded.total.units == bill.total.units + bill.free_offers_extra.units
     }
   }
+
+  if price(contract, before) returns bill {
+    free_offers_cost(contract, before, bill.offers)
+    ordering_adds_to_the_food(contract, before, after, bill.offers)
+  }
+}
+
+proof fn ordering_adds_to_the_food(
+  contract: Contract,
+  before: Event,
+  after: Event,
+  offers: [Offer],
+) {
+  spec meals = owed.billed_meals(contract, before)
+  spec free = offers.filter(offer => offer.extra.units == 0).map(offer => offer.name)
+
+  require identical(after, Event { ..before, upgrades: after.upgrades })
+  require every offer in offers {
+    offer.cost.units == upgrade_cost(contract.upgrades, offer.name, meals)
+  }
+
+  claim if is_permutation(after.upgrades.keys(), before.upgrades.keys() + free) {
+    owed.total(contract, after) == owed.total_with(contract, before, free_cents(offers))
+  }
+
+  if not is_permutation(after.upgrades.keys(), before.upgrades.keys() + free) { return }
+  prove order_cost(contract.upgrades, free, meals) == free_cents(offers)
+  prove order_cost(contract.upgrades, after.upgrades.keys(), meals)
+    == order_cost(contract.upgrades, before.upgrades.keys(), meals)
+      + order_cost(contract.upgrades, free, meals)
+  prove owed.food(contract, after) == owed.food(contract, before) + free_cents(offers)
+  prove free_cents(offers) >= 0
 }
 
 pub spec fn differ_only_in_rooms(a: Event, b: Event) -> Bool {

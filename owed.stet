@@ -99,6 +99,23 @@ pub spec fn extra(contract: Contract, event: Event, name: Str) -> Int {
   total_with(contract, event, cost) - total(contract, event)
 }
 
+// What the upgrades that weren't ordered, and that would each add nothing, cost together.
+pub spec fn free_cost(contract: Contract, event: Event) -> Int {
+  opaque
+
+  claim result >= 0
+
+  contract.upgrades.keys().filter(name => not event.upgrades.has(name)).sum(name => {
+    cost = upgrade_cost(contract.upgrades, name, billed_meals(contract, event))
+    if extra(contract, event, name) == 0 { cost } else { 0 }
+  })
+}
+
+// What ordering all of those as well would add to the total.
+pub spec fn free_extra(contract: Contract, event: Event) -> Int {
+  total_with(contract, event, free_cost(contract, event)) - total(contract, event)
+}
+
 // The shortfall may carry surcharges only where no room can change it.
 pub spec fn is_sound(contract: Contract) -> Bool {
   not contract.surcharges.on_spending_shortfall
@@ -130,6 +147,7 @@ pub spec fn is_countable(contract: Contract, event: Event) -> Bool {
   total(contract, event) + resale(contract, event) <= Int.max_value()
     and night_charges_fit(contract, event)
     and paid_cents(event.payments) <= Int.max_value()
+    and free_extra(contract, event) <= Int.max_value()
     and every name, _ in contract.upgrades {
       upgrade_cost(contract.upgrades, name, billed_meals(contract, event)) <= Int.max_value()
         and (event.upgrades.has(name) or extra(contract, event, name) <= Int.max_value())

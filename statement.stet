@@ -25,7 +25,7 @@ pub fn render(bill: Bill) -> Text {
   }
 
   if bill.spending.minimum > 0 { sections.push(minimum(bill.spending)) }
-  if not bill.offers.is_empty() { sections.push(offers(bill.offers)) }
+  if not bill.offers.is_empty() { sections.push(offers(bill.offers, bill.free_offers_extra)) }
   sections.join("\n")
 }
 
@@ -221,11 +221,16 @@ fn minimum(spending: Spending) -> Text {
   section("Spending", unicode.format_table(rows, [:left, :right]))
 }
 
-fn offers(quoted: [Offer]) -> Text {
+fn offers(quoted: [Offer], together: Money) -> Text {
   var rows: List<Row> = [["", "Price", "Adds to the bill"]]
   for offer in quoted { rows.push([offer.name, shown(offer.cost), added(offer)]) }
 
-  section("Upgrades, each by itself", unicode.format_table(rows, [:left, :right, :right]))
+  var body = unicode.format_table(rows, [:left, :right, :right])
+  if together > 0 {
+    body.add("Together, those that add nothing would add {shown(together)}\n")
+  }
+
+  section("Upgrades, each by itself", body)
 }
 
 fn added(offer: Offer) -> Text {

@@ -132,18 +132,21 @@ pub spec fn rise_cents(tab: FoodTab, cost: Int) -> Int {
 }
 
 // What the total would rise by with more food at this cost, which uses up the shortfall first.
-pub fn FoodTab.rise(self, cost: Money) -> Money {
-  claim fails == (rise_cents(self, cost.units) > Int.max_value())
-  claim if succeeds { result.units == rise_cents(self, cost.units) }
+// The cost is in cents, since several upgrades may cost more than an amount holds, yet add less.
+pub fn FoodTab.rise(self, cost: i128) -> Money {
+  require cost >= 0
 
-  unmet = money.gap(@shortfall, cost)
+  claim fails == (rise_cents(self, cost) > Int.max_value())
+  claim if succeeds { result.units == rise_cents(self, cost) }
+
+  unmet = money.from_cents(max(cost - @shortfall.units, 0))
 
   // What replaces a surcharged shortfall is in the group's sum already.
-  added = if @surcharges.on_spending_shortfall { unmet } else { cost }
+  added = if @surcharges.on_spending_shortfall { i128(unmet.units) } else { cost }
 
   // The group is rounded as a whole, so surcharging the cost by itself could be a cent or two out.
   before = @surcharges.on_food(@sum.units)
-  after = @surcharges.on_food(i128(@sum.units) + added.units)
+  after = @surcharges.on_food(@sum.units + added)
   money.from_cents(after - before + unmet.units)
 }
 

@@ -95,10 +95,23 @@ pub fn offers(menu: Menu, ordered: Set<Text>, meals: Count, tab: FoodTab) -> Lis
   for name, upgrade in menu {
     if ordered.has(name) { continue }
     cost = upgrade.cost(meals)
-    quoted.push(Offer { name, cost, extra: tab.rise(cost) })
+    quoted.push(Offer { name, cost, extra: tab.rise(cost.units) })
   }
 
   quoted
+}
+
+pub spec fn free_cents(quoted: [Offer]) -> Int {
+  quoted.sum(offer => if offer.extra.units == 0 { offer.cost.units } else { 0 })
+}
+
+// What the total would rise by if every free offer were ordered. They share one shortfall and one
+// rounding, so it needn't be nothing.
+pub fn free_offers_extra(quoted: [Offer], tab: FoodTab) -> Money {
+  claim fails == (rise_cents(tab, free_cents(quoted)) > Int.max_value())
+  claim if succeeds { result.units == rise_cents(tab, free_cents(quoted)) }
+
+  tab.rise(quoted.sum(offer => if offer.is_free() { i128(offer.cost.units) } else { 0 }))
 }
 
 pub fn Offer.is_free(self) -> Bool {

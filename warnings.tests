@@ -92,7 +92,7 @@ fn upgrades_end(bill: Bill) -> Text? { section(bill, "Upgrades, each by itself")
 
 test "the bill ends with what the free upgrades would add together" {
   bill = price(with_coffee_bar(7300), event())
-  expect bill.total == 7300
+  expect bill.total == 7300 and bill.free_offers_extra == 280
   expect price(with_coffee_bar(7300), ordering(["cake", "coffee bar"])).total == 7580
   expect statement.render(bill).ends_with("""
     Upgrades, each by itself
@@ -109,11 +109,13 @@ test "it warns of a single cent, but not if they're free together too" {
   expect upgrades_end(over) == "Together, those that add nothing would add 0.01"
 
   within = price(with_coffee_bar(7580), event())
+  expect within.free_offers_extra == 0
   expect upgrades_end(within) == "coffee bar  280.00           nothing"
 }
 
 test "an upgrade that's been ordered isn't among the free ones" {
   bill = price(with_coffee_bar(7300), ordering(["cake"]))
+  expect bill.free_offers_extra == 0
   expect upgrades_end(bill) == "coffee bar  280.00            280.00"
 }
 

@@ -97,3 +97,12 @@ assert [line.split() for line in lines if "Complimentary" in line] == [
 assert [lines[-1] for lines in sections if lines[0].startswith("Rooms on")] == 1000 * [
     "  Complimentary only if the hotel counts the shortfall: 9 x 100.00"
 ]
+
+# With 2.00 more to spend, and no surcharges, each of the 50,000 offers is free by itself.
+del contract["surcharges"]
+contract["minimum"] = {"amount": (2_000_000 - 100) * 50 + 1000 + 50_000 + 2, "counts_rooms": False}
+write_files()
+
+lines = subprocess.check_output(command, text=True).splitlines()
+assert sum(line.endswith(" nothing") for line in lines) == 50_000
+assert lines[-1] == "  Together, those that add nothing would add 49,998.00"
