@@ -1,9 +1,11 @@
 // What the bill says where its total alone would give a family the wrong idea.
+import time { Date }
 import ./banquet { Bill, price }
 import ./booking { Block, Contract, Event, Minimum }
 import ./guarantees { Guarantee, OneIn, Usage }
 import ./money { Amount, Money }
-import ./samples { june }
+import ./reductions { Allowance, Deadline, Reduction }
+import ./samples { june, may }
 import ./statement
 import ./surcharges { Rates, Surcharges }
 import ./upgrades { Upgrade }
@@ -156,4 +158,72 @@ test "the bill is refused if what they'd add together is too large, but not if j
   expect upgrades_end(only_upgrades(2, cost: largest, minimum: largest))
     == "Together, those that add nothing would add 92,233,720,368,547,758.07"
   expect only_upgrades(3, cost: largest, minimum: largest) fails :too_large
+}
+
+fn april_first(year: Int = 2027) -> Date { Date.of(year, 4, 1) else panic("that's a date") }
+
+// Thirty come, and a deadline on May 1 frees up to half of the meals.
+fn after_dropping(guest_reductions: List<Reduction>) -> Bill {
+  var lenient = contract()
+  lenient.meals.deadlines = [Deadline { date: may(1), free: :percent(50) }]
+  price(lenient, Event { ..event(), guest_reductions, attended: 30 })
+}
+
+test "a reduction after the last deadline is shown as late" {
+  bill = after_dropping([Reduction { date: april_first(2072), fewer: 10 }])
+  expect bill.total == 7000
+  expect section(bill, "Meals") == [
+    "40 booked",
+    "By 2027-05-01: 0 fewer in all, 0 released free (up to 20 allowed)",
+    "After 2027-05-01: 10 fewer, 0 released free",
+    "40 guaranteed, 30 used, 10 short",
+  ]
+}
+
+test "one on the day of the deadline isn't late" {
+  bill = after_dropping([Reduction { date: may(1), fewer: 10 }])
+  expect bill.total == 6500
+  expect not statement.render(bill).contains("After")
+}
+
+test "late reductions are added up, and identical ones both count" {
+  bill = after_dropping([
+    Reduction { date: may(1), fewer: 4 },
+    Reduction { date: may(2), fewer: 3 },
+    Reduction { date: each(june(1), may(2)), fewer: 3 },
+  ])
+
+  expect bill.total == 6800
+  expect section(bill, "Meals").has("After 2027-05-01: 6 fewer, 0 released free")
+}
+
+fn four_dropped(used: Int) -> Usage {
+  Usage { reductions: [Reduction { date: april_first(), fewer: 4 }], used }
+}
+
+fn freeing_rooms(free: Allowance) -> Contract {
+  Contract { ..contract(), room_deadlines: [Deadline { date: may(1), free }] }
+}
+
+test "with no deadline, every reduction is late" {
+  bill = price(contract(), event(second: four_dropped(used: 16)))
+  expect bill.total == 7000
+  expect section(bill, "Rooms on 2027-06-12")
+    == ["20 booked", "No deadline: 4 fewer, 0 released free", "20 guaranteed, 16 used, 4 short"]
+}
+
+test "a late reduction of 0 gets no line" {
+  guest_reductions: List<Reduction> = [Reduction { date: april_first(), fewer: 0 }]
+  bill = price(contract(), Event { ..event(), guest_reductions })
+  expect section(bill, "Meals") == ["40 booked", "40 guaranteed, 40 used, 0 short"]
+}
+
+test "a reduction that's in time but over the allowance isn't late" {
+  bill = price(freeing_rooms(:count(2)), event(second: four_dropped(used: 16)))
+  expect bill.total == 6700
+  expect section(bill, "Rooms on 2027-06-12") == [
+    "20 booked",
+    "By 2027-05-01: 4 fewer in all, 2 released free (up to 2 allowed)",
+    "18 guaranteed, 16 used, 2 short",
+  ]
 }
