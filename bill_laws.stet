@@ -3,7 +3,7 @@
 import time { Date }
 import ./banquet { credited, free_offers_cost, price }
 import ./booking { Block, Contract, Event }
-import ./guarantees { Usage }
+import ./guarantees { Settlement, Usage }
 import ./owed
 import ./reductions { Count, Deadline, Reduction, released_by, reported_by }
 import ./surcharges { less_carries_no_more }
@@ -139,6 +139,34 @@ pub proof fn no_room_is_released_after_its_night(contract: Contract, event: Even
         <= reported_by(usage.reductions, date)
     }
   }
+}
+
+// No reduction vanishes from the bill, and none is counted twice.
+pub proof fn every_reduction_is_counted_once(contract: Contract, event: Event) {
+  claim if price(contract, event) returns bill {
+    counts_each_once(bill.meals, contract.meals.deadlines, event.guest_reductions)
+      and every night in bill.nights {
+        event.nights.get(night.date) is some(usage)
+          and counts_each_once(night.rooms, contract.room_deadlines, usage.reductions)
+      }
+  }
+}
+
+// Those that missed every deadline are late, and the last deadline's count has all of the others.
+spec fn counts_each_once(
+  settlement: Settlement,
+  deadlines: [Deadline],
+  reductions: [Reduction],
+) -> Bool {
+  in_time = settlement.periods.last()?.reported else 0
+  in_time + settlement.late == reductions.sum(reduction => reduction.fewer)
+    and settlement.late == reductions.sum(reduction => {
+      if every deadline in deadlines { deadline.date < reduction.date } {
+        reduction.fewer
+      } else {
+        0
+      }
+    })
 }
 
 // Telling the venue earlier, or telling it of more, never raises the bill. Splitting a reduction

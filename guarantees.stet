@@ -17,6 +17,7 @@ pub data Settlement {
   booked: Count,
   price: Money,
   periods: List<Period>,
+  late: Count = 0,  // the sum of the reductions that met no deadline
   released: Count,
   guaranteed: Count,  // booked, less released
   used: Count,

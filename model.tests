@@ -353,6 +353,7 @@ fn model_payments(party: Party) -> List<Text> {
 
 fn model_account(title: Str, line: Line, calendar: Calendar, resold: Int) -> List<Text> {
   var lines: List<Text> = ["", title, "{line.booked()} booked"]
+  var since: Text = "No deadline", late = line.drop_days.size
   for day in 1..=5 {
     allowance = model_allowance(line, calendar[day - 1] else continue)
     told = line.drop_days.count(dropped => dropped <= day)
@@ -360,8 +361,12 @@ fn model_account(title: Str, line: Line, calendar: Calendar, resold: Int) -> Lis
     lines.push(
       "By 2027-03-0{day}: {told} fewer in all, {freed} released free (up to {allowance} allowed)"
     )
+
+    since = "After 2027-03-0{day}"
+    late = line.drop_days.count(dropped => dropped > day)
   }
 
+  if late != 0 { lines.push("{since}: {late} fewer, 0 released free") }
   counted = model_resold(line, resold)
   remark: Text = if counted == resold { "" } else { " ({counted} counted)" }
   resale: Text = if resold == 0 { "" } else { "{resold} resold{remark}, " }

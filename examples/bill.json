@@ -17,6 +17,7 @@
         "released": 19
       }
     ],
+    "late": 0,
     "released": 19,
     "guaranteed": 101,
     "used": 92,
@@ -49,6 +50,7 @@
             "released": 0
           }
         ],
+        "late": 0,
         "released": 0,
         "guaranteed": 10,
         "used": 7,
@@ -74,6 +76,7 @@
             "released": 4
           }
         ],
+        "late": 0,
         "released": 4,
         "guaranteed": 16,
         "used": 13,
