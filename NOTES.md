@@ -17,6 +17,7 @@ None.
 11. We get every complimentary room that we've earned, and pay no service or tax on it. The printed lines, with these taken off, add up to the total.
 12. A complimentary room that carries no warning was earned by rooms that we used.
 13. If we order every upgrade that's shown as adding nothing, the total rises by just what the bill warned of, and by nothing if it gave no warning.
+14. Every reduction that we enter is counted on the bill, either by a deadline or as late, and never as both.
 
 ## Other rules
 - The hall and the bedrooms count toward the spending minimum, as well as the food. A contract with a minimum on food and drink alone can leave either out.
@@ -24,8 +25,8 @@ None.
 - What's over a period's allowance waits, and uses the allowance of later deadlines. Allowance that's unused at its deadline is lost.
 - A percentage allowance is of the number first booked, rounded down. For bedrooms it's worked out for each night by itself.
 - The guest list has no dated increase. A family that drops 20 of 100 for free and asks for them back is billed for 80 if 80 come, unless it takes the reduction out of the event.
-- A reduction that's dated on a deadline meets that deadline. One after the last deadline is never free, and the bill doesn't show it.
-- Two reductions with the same date and number both count.
+- A reduction that's dated on a deadline meets that deadline. One after the last deadline is late, as is every one where there's no deadline. It's never free, and the bill shows the sum of those. One that's in time but over the allowance isn't late.
+- Two reductions with the same date and number both count, and the bill doesn't mark them.
 - More guests or rooms than were guaranteed, or even booked, are charged at the contract's price.
 - Each night stands alone: a room that's used or resold on one night doesn't make up for an empty one on another.
 - The hotel is taken to have resold guaranteed rooms before released ones, so that no resold room is charged.

@@ -93,9 +93,15 @@ Deadlines go in date order. Each has a `date` and its own `free` allowance, whic
 | `extras` (optional) | What was spent on other food and drink |
 | `payments` (optional) | In any order, each with a `date` and an `amount` that isn't negative |
 
+A reduction that's dated after the last deadline is never free. The section for the meals or the night gives the sum of those, just above the number that's guaranteed, so if you don't expect this line, check your dates:
+
+      After 2027-05-01: 10 fewer, 0 released free
+
+Where the meals or the rooms have no deadline, all of their reductions are late, and the line begins `No deadline:`. A reduction that was in time but over the allowance isn't late.
+
 The guest list has no dated increase. A family whose guests come back takes the reduction out of the event.
 
-The bill's [JSON](examples/bill.json) always has `subtotal` (after complimentary rooms, and before surcharges), `surcharges`, `total`, `payments`, `paid`, `due` and `refund`. Beside `offers` it has `free_offers_extra`, which is what those that add nothing would add together, or 0.00. In `surcharges`, each of `hall`, `food` and `rooms` has its `service` and `tax` amounts, its `rates`, the `sum` that the service is on, and the amount that's `taxed`. Each night's `rooms` has `complimentary`, the number, and `complimentary_credit`, their worth, which is never negative and isn't taken off `used_charge` or `shortfall_charge`. It also has `complimentary_from_shortfall`, the number in the night's warning, or 0 if there's none. In `meals` all three are always 0. The library's `Bill` has the same fields.
+The bill's [JSON](examples/bill.json) always has `subtotal` (after complimentary rooms, and before surcharges), `surcharges`, `total`, `payments`, `paid`, `due` and `refund`. Beside `offers` it has `free_offers_extra`, which is what those that add nothing would add together, or 0.00. In `surcharges`, each of `hall`, `food` and `rooms` has its `service` and `tax` amounts, its `rates`, the `sum` that the service is on, and the amount that's `taxed`. Each night's `rooms` has `complimentary`, the number, and `complimentary_credit`, their worth, which is never negative and isn't taken off `used_charge` or `shortfall_charge`. It also has `complimentary_from_shortfall`, the number in the night's warning, or 0 if there's none. In `meals` all three are always 0. Both `meals` and each night's `rooms` have `late`, the sum of their late reductions, or 0. The library's `Bill` has the same fields.
 
 ## The library
 
@@ -135,6 +141,7 @@ Reductions:
 
 - **Splitting a reduction gains nothing.** Several in one deadline period release exactly as much as one combined reduction.
 - **The family gets every free reduction, and no more.** No deadline releases more than its allowance, or any that weren't reported by then, and no other use of the allowances would release more.
+- **No reduction vanishes.** For the meals and for each night, `late` is the sum of those that missed every deadline. With the last deadline's count of the others, it makes up just what was entered.
 - **No room is released after its night.** A night never releases more rooms than the family had given up by then, and an event with a reduction that's dated after its night is refused.
 - **Telling the venue never costs more.** Reporting a reduction earlier never releases less. Reporting earlier, or reporting more, never raises the total.
 

@@ -5,7 +5,9 @@ import ./banquet { credited, free_offers_cost, price }
 import ./booking { Block, Contract, Event }
 import ./guarantees { Settlement, Usage }
 import ./owed
-import ./reductions { Count, Deadline, Reduction, released_by, reported_by }
+import ./reductions {
+  Count, Deadline, Deadlines, Reduction, accounts_for, released_by, reported_by, reported_late,
+}
 import ./surcharges { less_carries_no_more }
 import ./upgrades { Offer, free_cents, order_cost, upgrade_cost }
 
@@ -149,6 +151,42 @@ pub proof fn every_reduction_is_counted_once(contract: Contract, event: Event) {
         event.nights.get(night.date) is some(usage)
           and counts_each_once(night.rooms, contract.room_deadlines, usage.reductions)
       }
+  }
+
+  if price(contract, event) returns bill {
+    settling_counts_each_once(
+      bill.meals, contract.meals.booked, contract.meals.deadlines, event.guest_reductions,
+    )
+    prove every night in bill.nights {
+      event.nights.get(night.date) is some(usage)
+        and counts_each_once(night.rooms, contract.room_deadlines, usage.reductions)
+    } by {
+      if event.nights.get(night.date) is some(usage) {
+        settling_counts_each_once(
+          night.rooms, night.rooms.booked, contract.room_deadlines, usage.reductions,
+        )
+      }
+    }
+  }
+}
+
+proof fn settling_counts_each_once(
+  settlement: Settlement,
+  booked: Count,
+  deadlines: Deadlines,
+  reductions: [Reduction],
+) {
+  require accounts_for(settlement.periods, booked, deadlines, reductions)
+  require settlement.late == reported_late(deadlines, reductions)
+
+  claim counts_each_once(settlement, deadlines, reductions)
+
+  // The deadlines are in order, so to miss the last is to miss them all.
+  if deadlines.last() is some(last) {
+    prove every deadline in deadlines { deadline.date <= last.date }
+    prove settlement.periods.last()?.reported == reported_by(reductions, last.date)
+    prove reported_by(reductions, last.date) + settlement.late
+      == reductions.sum(reduction => reduction.fewer)
   }
 }
 

@@ -2,7 +2,7 @@
 import ./money { Money, TooLarge }
 import ./reductions {
   Count, Deadlines, Period, ReducedBelowZero, Reduction, Release, accounts_for, release,
-  released_by,
+  released_by, reported_late,
 }
 
 pub data Guarantee { booked: Count, price: Money, deadlines: Deadlines }
@@ -89,7 +89,8 @@ pub fn settle(guarantee: Guarantee, usage: Usage, one_in: OneIn? = none) -> Sett
   }
 
   if usage.resold > guarantee.booked { fail ResoldTooMany {} }
-  Release { periods, released } = release(guarantee.booked, guarantee.deadlines, usage.reductions)
+  Release { periods, released, late } =
+    release(guarantee.booked, guarantee.deadlines, usage.reductions)
   guaranteed = guarantee.booked - released
   unused = max(guaranteed - usage.used, 0)
   short = max(unused - usage.resold, 0)
@@ -103,6 +104,7 @@ pub fn settle(guarantee: Guarantee, usage: Usage, one_in: OneIn? = none) -> Sett
     booked: guarantee.booked,
     price: guarantee.price,
     periods,
+    late,
     released,
     guaranteed,
     used: usage.used,
@@ -130,6 +132,7 @@ pub spec fn settles(
   settlement.booked == guarantee.booked
     and settlement.price == guarantee.price
     and accounts_for(settlement.periods, guarantee.booked, guarantee.deadlines, usage.reductions)
+    and settlement.late == reported_late(guarantee.deadlines, usage.reductions)
     and settlement.guaranteed == guaranteed_count(guarantee, usage)
     and settlement.released == guarantee.booked - settlement.guaranteed
     and settlement.used == usage.used

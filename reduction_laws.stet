@@ -85,6 +85,14 @@ pub proof fn what_is_released_is_permitted(
     is_permitted(totals, booked, deadlines, reductions)
       and granted.released == (totals.last() else 0)
   }
+
+  // Each period's total is one more step of `released_by` than the one before.
+  prove every i in 0..deadlines.size {
+    earlier = released_by(booked, deadlines[..i], reductions)
+    total = released_by(booked, deadlines[..i + 1], reductions)
+    earlier <= total <= earlier + allowed(booked, deadlines[i].free)
+      and total <= reported_by(reductions, deadlines[i].date)
+  }
 }
 
 // A family couldn't have done better by using the allowances in some other way.

@@ -21,7 +21,7 @@ pub data Reduction { date: Date, fewer: Count }
 // How things stood at one deadline. `reported` and `released` include the earlier periods.
 pub data Period { deadline: Date, allowance: Count, reported: Count, released: Count }
 
-pub data Release { periods: List<Period>, released: Count }
+pub data Release { periods: List<Period>, released: Count, late: Count }
 
 // The reductions add up to more than was booked.
 pub data ReducedBelowZero {}
@@ -35,6 +35,13 @@ pub spec fn allowed(booked: Int, free: Allowance) -> Int {
 
 pub spec fn reported_by(reductions: [Reduction], date: Date) -> Int {
   reductions.sum(reduction => if reduction.date <= date { reduction.fewer } else { 0 })
+}
+
+// What was reported after the last deadline, which is everything if there's no deadline.
+pub spec fn reported_late(deadlines: [Deadline], reductions: [Reduction]) -> Int {
+  reductions.sum(reduction => {
+    if deadlines.last() is some(last) and reduction.date <= last.date { 0 } else { reduction.fewer }
+  })
 }
 
 // Each deadline releases up to its allowance of what has been reported and not yet released.
@@ -81,6 +88,7 @@ pub fn release(booked: Count, deadlines: Deadlines, reductions: [Reduction]) -> 
   }
 
   claim if succeeds { accounts_for(result.periods, booked, deadlines, reductions) }
+  claim if succeeds { result.late == reported_late(deadlines, reductions) }
 
   // Nothing is free that wasn't reported, or that the contract doesn't allow.
   claim if succeeds {
@@ -91,7 +99,8 @@ pub fn release(booked: Count, deadlines: Deadlines, reductions: [Reduction]) -> 
     result.released <= deadlines.sum(deadline => allowed(booked, deadline.free))
   }
 
-  if reductions.sum(reduction => i128(reduction.fewer)) > booked { fail ReducedBelowZero {} }
+  dropped = reductions.sum(reduction => i128(reduction.fewer))
+  if dropped > booked { fail ReducedBelowZero {} }
 
   var periods = List<Period>(), released: Count = 0
   for at, deadline in deadlines {
@@ -107,5 +116,6 @@ pub fn release(booked: Count, deadlines: Deadlines, reductions: [Reduction]) -> 
     periods.push(Period { deadline: deadline.date, allowance, reported, released })
   }
 
-  Release { periods, released }
+  in_time = periods.last()?.reported else 0
+  Release { periods, released, late: Int(dropped) - in_time }
 }

@@ -193,6 +193,16 @@ fn guarantee(title: Str, settlement: Settlement) -> Text {
     earlier = period.released
   }
 
+  if settlement.late > 0 {
+    when: Text = if settlement.periods.last() is some(last) {
+      "After {last.deadline}"
+    } else {
+      "No deadline"
+    }
+
+    body.add("{when}: {settlement.late} fewer, 0 released free\n")
+  }
+
   body.add("{settlement.guaranteed} guaranteed, {settlement.used} used, ")
   if settlement.resold > 0 {
     counted = settlement.resold_counted()

@@ -171,7 +171,7 @@ fn after_dropping(guest_reductions: List<Reduction>) -> Bill {
 
 test "a reduction after the last deadline is shown as late" {
   bill = after_dropping([Reduction { date: april_first(2072), fewer: 10 }])
-  expect bill.total == 7000
+  expect bill.total == 7000 and bill.meals.late == 10
   expect section(bill, "Meals") == [
     "40 booked",
     "By 2027-05-01: 0 fewer in all, 0 released free (up to 20 allowed)",
@@ -182,7 +182,7 @@ test "a reduction after the last deadline is shown as late" {
 
 test "one on the day of the deadline isn't late" {
   bill = after_dropping([Reduction { date: may(1), fewer: 10 }])
-  expect bill.total == 6500
+  expect bill.total == 6500 and bill.meals.late == 0
   expect not statement.render(bill).contains("After")
 }
 
@@ -193,7 +193,7 @@ test "late reductions are added up, and identical ones both count" {
     Reduction { date: each(june(1), may(2)), fewer: 3 },
   ])
 
-  expect bill.total == 6800
+  expect bill.total == 6800 and bill.meals.late == 6
   expect section(bill, "Meals").has("After 2027-05-01: 6 fewer, 0 released free")
 }
 
@@ -207,7 +207,7 @@ fn freeing_rooms(free: Allowance) -> Contract {
 
 test "with no deadline, every reduction is late" {
   bill = price(contract(), event(second: four_dropped(used: 16)))
-  expect bill.total == 7000
+  expect bill.total == 7000 and bill.nights.map(night => night.rooms.late) == [0, 4]
   expect section(bill, "Rooms on 2027-06-12")
     == ["20 booked", "No deadline: 4 fewer, 0 released free", "20 guaranteed, 16 used, 4 short"]
 }
@@ -220,7 +220,7 @@ test "a late reduction of 0 gets no line" {
 
 test "a reduction that's in time but over the allowance isn't late" {
   bill = price(freeing_rooms(:count(2)), event(second: four_dropped(used: 16)))
-  expect bill.total == 6700
+  expect bill.total == 6700 and bill.nights[1].rooms.late == 0
   expect section(bill, "Rooms on 2027-06-12") == [
     "20 booked",
     "By 2027-05-01: 4 fewer in all, 2 released free (up to 2 allowed)",

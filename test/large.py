@@ -52,6 +52,10 @@ assert len(bill["offers"]) == 50_000
 lines = subprocess.check_output(command, text=True).splitlines()
 assert ["Total", f"{total:,}.00"] in [line.split() for line in lines]
 
+# Half of the million reductions are dated after the last deadline.
+assert bill["meals"]["late"] == 500_000
+assert f"  After {day(99)}: 500000 fewer, 0 released free" in lines
+
 # However long the bill is, it has every line, and they add up to its total.
 charges = [line.split() for line in lines[1 : lines.index("")]][:-1]
 assert sum(decimal.Decimal(words[-1].replace(",", "")) for words in charges) == total

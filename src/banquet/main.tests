@@ -240,6 +240,14 @@ test "a JSON bill from before there were complimentary rooms still reads" {
   expect json.decode<banquet.Bill>(older) == json.decode_strict<banquet.Bill>(sample_json_bill)
 }
 
+test "a JSON bill from before there were warnings still reads" {
+  older = sample_json_bill
+    .replace(`"late":`, `"unknown":`)
+    .replace(`"complimentary_from_shortfall"`, `"unknown_too"`)
+    .replace(`"free_offers_extra"`, `"unknown"`)
+  expect json.decode<banquet.Bill>(older) == json.decode_strict<banquet.Bill>(sample_json_bill)
+}
+
 test "a payment needs a date, and an amount that isn't negative" with scenarios {
   with_tool(() => {
     expect refusal(`"extras"`, `"payments": [{"date": "2027-01-15", "amount": -1}], "extras"`)
