@@ -23,7 +23,8 @@ None.
 - The hall and the bedrooms count toward the spending minimum, as well as the food. A contract with a minimum on food and drink alone can leave either out.
 - A free reduction lowers the guarantee, and not the spending minimum. So what it saves may come back as a spending shortfall, which upgrades can then use.
 - What's over a period's allowance waits, and uses the allowance of later deadlines. Allowance that's unused at its deadline is lost.
-- A percentage allowance is of the number first booked, rounded down. For bedrooms it's worked out for each night by itself.
+- A percentage allowance is of the number first booked, rounded down.
+- A room allowance is for each night by itself, whether it's a count or a percentage. A count of 4 frees up to four rooms on every night, and an allowance that's shared between nights can't be entered.
 - The guest list has no dated increase. A family that drops 20 of 100 for free and asks for them back is billed for 80 if 80 come, unless it takes the reduction out of the event.
 - A reduction that's dated on a deadline meets that deadline. One after the last deadline is late, as is every one where there's no deadline. It's never free, and the bill shows the sum of those. One that's in time but over the allowance isn't late.
 - Two reductions with the same date and number both count, and the bill doesn't mark them.

@@ -76,13 +76,15 @@ The command exits with 1 if it refuses a file's contents, 2 for a wrong argument
 | `hall` | The hall's price |
 | `meals` | The number `booked`, the `price` of each, and the `deadlines` |
 | `nights` (optional) | For each date, the rooms `booked` and the `price` of each |
-| `room_deadlines` (optional) | The deadlines for every night's rooms |
+| `room_deadlines` (optional) | The deadlines for the rooms. Every night gets each allowance in full |
 | `complimentary_one_in` (optional) | A whole number of 2 or more. With 10, every full ten rooms on a night earn one complimentary room, at that night's price. Rooms beyond the block count too, and what's left over doesn't carry to another night |
 | `minimum` (optional) | Its `amount`. Set `counts_hall` or `counts_rooms` to false to leave those out |
 | `upgrades` (optional) | For each name, a `per_meal` or a `flat` price |
 | `surcharges` (optional) | For any of `hall`, `food` and `rooms`, a `service` and a `tax` rate. Each is a percentage from 0 to 100 with up to three decimals, and defaults to 0. `service_is_taxed` defaults to true, and `on_spending_shortfall` to false |
 
 Deadlines go in date order. Each has a `date` and its own `free` allowance, which is a whole `percent` of the booking or a `count`, on top of what earlier deadlines released.
+
+For rooms, a `count`, like a `percent`, is for each night by itself. A count of 4 frees up to four rooms on every night, which is eight over two nights. An allowance that's shared between nights, such as four rooms in all, can't be entered.
 
 | The [event](examples/event.json) | |
 |-|-|

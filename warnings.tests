@@ -227,3 +227,9 @@ test "a reduction that's in time but over the allowance isn't late" {
     "18 guaranteed, 16 used, 2 short",
   ]
 }
+
+// The bill has no warning for this, and the instructions say it instead.
+test "a count of rooms is freed on each night by itself" {
+  bill = price(freeing_rooms(:count(4)), event(four_dropped(used: 6), four_dropped(used: 16)))
+  expect bill.nights.map(night => night.rooms.released) == [4, 4] and bill.total == 6000
+}
