@@ -47,7 +47,7 @@ None.
 - The spending shortfall carries no surcharge, unless the contract sets `on_spending_shortfall`. Then it's part of the food group's sum.
 - That setting is refused, whatever the rates, if the contract has a night, and a minimum above zero toward which rooms count. Giving up a room could then raise the bill.
 - An offer's price is the menu's. What it adds is the whole rise in the total, which may be more than its price, and it's free only when that's zero.
-- Payments may have any dates, and identical ones both count. They change no charge, offer or total, and don't count toward the minimum. What's overpaid is refunded.
+- Every payment that's entered counts as made, whatever its date, since the program doesn't know today's. Identical ones both count. They change no charge, offer or total, and don't count toward the minimum. What's overpaid is refunded.
 - A bill is refused as too large if an amount that it shows is, including what was paid in all, what an offer adds, what the free ones add together and a night's charges before its complimentary rooms.
 - An event is refused if it drops or resells more than was booked, leaves out one of the contract's nights, or names a night or an upgrade that the contract doesn't have.
 - An event is refused if one of a night's reductions is dated after that night, whatever its number and the deadlines. One on the night itself is accepted, and a room deadline may fall after a night. Guest reductions may have any date.

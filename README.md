@@ -93,13 +93,15 @@ For rooms, a `count`, like a `percent`, is for each night by itself. A count of 
 | `nights` | For each of the contract's nights, the rooms `used`, and any `reductions` and number `resold`. A reduction can't be dated after its night |
 | `upgrades` (optional) | The names of those that were ordered |
 | `extras` (optional) | What was spent on other food and drink |
-| `payments` (optional) | In any order, each with a `date` and an `amount` that isn't negative |
+| `payments` (optional) | Those that you've already made, in any order, each with a `date` and an `amount` that isn't negative |
 
 A reduction that's dated after the last deadline is never free. The section for the meals or the night gives the sum of those, just above the number that's guaranteed, so if you don't expect this line, check your dates:
 
       After 2027-05-01: 10 fewer, 0 released free
 
 Where the meals or the rooms have no deadline, all of their reductions are late, and the line begins `No deadline:`. A reduction that was in time but over the allowance isn't late.
+
+**Enter only the payments that you've made,** and not your payment schedule. The program doesn't know today's date, so every payment that's entered counts as made, even one that's dated in the future.
 
 The guest list has no dated increase. A family whose guests come back takes the reduction out of the event.
 

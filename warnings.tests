@@ -4,8 +4,9 @@ import ./banquet { Bill, price }
 import ./booking { Block, Contract, Event, Minimum }
 import ./guarantees { Guarantee, OneIn, Usage }
 import ./money { Amount, Money }
+import ./payments { Payment }
 import ./reductions { Allowance, Deadline, Reduction }
-import ./samples { june, may }
+import ./samples { june, may, printed }
 import ./statement
 import ./surcharges { Rates, Surcharges }
 import ./upgrades { Upgrade }
@@ -232,4 +233,15 @@ test "a reduction that's in time but over the allowance isn't late" {
 test "a count of rooms is freed on each night by itself" {
   bill = price(freeing_rooms(:count(4)), event(four_dropped(used: 6), four_dropped(used: 16)))
   expect bill.nights.map(night => night.rooms.released) == [4, 4] and bill.total == 6000
+}
+
+// Nor for this, since the program doesn't know today's date.
+test "a payment counts as made, however far off its date is" {
+  payments: List<Payment> = [
+    Payment { date: Date.of(2027, 1, 5) else panic("that's a date"), amount: 2000 },
+    Payment { date: Date.of(2099, 6, 1) else panic("that's a date"), amount: 5000 },
+  ]
+
+  lines = printed(price(contract(), Event { ..event(), payments }))
+  expect lines.has("Paid 7,000.00") and lines.has("Still to pay 0.00")
 }
