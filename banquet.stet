@@ -318,6 +318,7 @@ fn work_out(contract: Contract, event: Event) -> Bill {
   }
 }
 
+// The bill's free offers cost what owed.stet's do.
 internal proof fn free_offers_cost(contract: Contract, event: Event, offers: [Offer]) {
   require offers.map(offer => offer.name)
     == contract.upgrades.keys().filter(name => not event.upgrades.has(name))

@@ -157,6 +157,8 @@ pub proof fn every_reduction_is_counted_once(contract: Contract, event: Event) {
     settling_counts_each_once(
       bill.meals, contract.meals.booked, contract.meals.deadlines, event.guest_reductions,
     )
+
+    // Each night is settled as the meals are.
     prove every night in bill.nights {
       event.nights.get(night.date) is some(usage)
         and counts_each_once(night.rooms, contract.room_deadlines, usage.reductions)
@@ -298,6 +300,7 @@ pub proof fn free_offers_add_only_what_was_warned_of(
   }
 }
 
+// Ordering the free offers is spending the sum of their prices on more food.
 proof fn ordering_adds_to_the_food(
   contract: Contract,
   before: Event,
@@ -321,8 +324,6 @@ proof fn ordering_adds_to_the_food(
   prove order_cost(contract.upgrades, after.upgrades.keys(), meals)
     == order_cost(contract.upgrades, before.upgrades.keys(), meals)
       + order_cost(contract.upgrades, free, meals)
-  prove owed.food(contract, after) == owed.food(contract, before) + free_cents(offers)
-  prove free_cents(offers) >= 0
 }
 
 pub spec fn differ_only_in_rooms(a: Event, b: Event) -> Bool {

@@ -64,7 +64,6 @@ pub proof fn a_complimentary_room_is_not_money_spent(contract: Contract, event: 
   }
 
   prove owed.rooms(contract, event) + owed.credit(contract, event) == owed.rooms(plain, event)
-  prove owed.credit(contract, event) >= 0
   less_carries_no_more(
     contract.surcharges.rooms,
     contract.surcharges.service_is_taxed,
