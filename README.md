@@ -16,7 +16,7 @@ The first run prints [examples/bill.txt](examples/bill.txt), which ends:
       prime rib        1,414.00            715.40
       late coffee bar    280.00           nothing
 
-Upgrades share the spending shortfall, and their surcharges are rounded as one sum, so two that are each free may not be free together. When ordering every one that adds nothing would raise the total, the section ends with that rise, surcharges included:
+Upgrades share the spending shortfall, and their surcharges are rounded as one sum, so two that are each free may not be free together. When ordering every one that adds nothing would raise the total, the section ends with that rise, surcharges included. This bill needs no such line, but another might say:
 
       Together, those that add nothing would add 280.00
 
@@ -65,7 +65,7 @@ A hotel may give one room in ten for nothing. Add `"complimentary_one_in": 10` t
 
 A complimentary room fills its place in the guarantee, but it carries no service or tax and doesn't count toward the minimum. So this party, which is under its minimum, has a larger spending shortfall and the same total.
 
-Empty rooms that cost the family a shortfall earn as used ones do, since an empty room must never raise the total. But a hotel may count only the rooms that were slept in. So when a night has more complimentary rooms than its used rooms alone would earn, its own section ends with the difference and the night's price. If you see this line, check that the hotel agrees:
+Empty rooms that cost the family a shortfall earn as used ones do, since an empty room must never raise the total. But a hotel may count only the rooms that were slept in. So when a night has more complimentary rooms than its used rooms alone would earn, its own section ends with the difference and the night's price. If you see a line like this, check that the hotel agrees:
 
       Complimentary only if the hotel counts the shortfall: 2 x 150.00
 
@@ -95,7 +95,7 @@ For rooms, a `count`, like a `percent`, is for each night by itself. A count of 
 | `extras` (optional) | What was spent on other food and drink |
 | `payments` (optional) | Those that you've already made, in any order, each with a `date` and an `amount` that isn't negative |
 
-A reduction that's dated after the last deadline is never free. The section for the meals or the night gives the sum of those, just above the number that's guaranteed, so if you don't expect this line, check your dates:
+A reduction that's dated after the last deadline is never free. The section for the meals or the night gives the sum of those, just above the number that's guaranteed, so if you don't expect such a line, check your dates:
 
       After 2027-05-01: 10 fewer, 0 released free
 
