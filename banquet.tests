@@ -1,19 +1,15 @@
-import ./booking { Block }
-import ./guarantees { Guarantee, Usage }
-import ./reductions { Count }
 import ./samples { fewer_on, free_by, march }
-import ./upgrades { Upgrade }
 
 // With everyone there it comes to 1,000 + 5,000 + 2,000, which is just the minimum.
 fn contract() -> Contract {
   Contract {
     hall: 1000,
-    meals: Guarantee { booked: 100, price: 50, deadlines: [free_by(10, 20)] },
+    meals: Guarantee { booked: 100, price: 50, deadlines: [free_by(march(10), :percent(20))] },
     nights: Map.of_pairs([
       (march(27), Block { booked: 10, price: 100 }),
       (march(28), Block { booked: 5, price: 200 }),
     ]),
-    room_deadlines: [free_by(10, 20)],
+    room_deadlines: [free_by(march(10), :percent(20))],
     minimum: Minimum { amount: 8000 },
     upgrades: Map.of_pairs([("wine", Upgrade.per_meal(10)), ("cake", Upgrade.flat(300))]),
   }
@@ -41,7 +37,7 @@ test "uneaten meals and empty rooms count toward the minimum" {
 }
 
 test "a free reduction lowers the guarantee but not the minimum" {
-  smaller = Event { ..event(80), guest_reductions: [fewer_on(1, 20)] }
+  smaller = Event { ..event(80), guest_reductions: [fewer_on(march(1), 20)] }
   bill = price(contract(), smaller)
   expect bill.meals.short == 0 and bill.spending.shortfall == 1000 and bill.total == 8000
   expect price(with_minimum(Minimum { amount: 0 }), smaller).total == 7000
@@ -56,7 +52,7 @@ test "a resold room doesn't come back as a spending shortfall" {
 }
 
 test "nor does a room that was released for free and then resold" {
-  usage = Usage { reductions: [fewer_on(1, 2)], used: 8, resold: 2 }
+  usage = Usage { reductions: [fewer_on(march(1), 2)], used: 8, resold: 2 }
   expect price(contract(), event(100, usage)).total == 7800
 }
 
@@ -77,7 +73,7 @@ test "each night stands alone" {
 }
 
 test "upgrades that are free one at a time may not be free together" {
-  smaller = Event { ..event(80), guest_reductions: [fewer_on(1, 20)] }
+  smaller = Event { ..event(80), guest_reductions: [fewer_on(march(1), 20)] }
   expect price(contract(), smaller).offers
     == [Offer { name: "wine", cost: 800, extra: 0 }, Offer { name: "cake", cost: 300, extra: 0 }]
 
@@ -94,12 +90,12 @@ test "money for uneaten meals can't also buy upgrades, which cover those meals t
 test "an event that doesn't fit its contract is refused" {
   expect price(contract(), Event {
     ..event(0),
-    guest_reductions: [fewer_on(1, 101)],
+    guest_reductions: [fewer_on(march(1), 101)],
   }) fails :too_many_guests_dropped
 
   expect price(
     contract(),
-    event(100, Usage { reductions: [fewer_on(1, 11)], used: 0 }),
+    event(100, Usage { reductions: [fewer_on(march(1), 11)], used: 0 }),
   ) fails :too_many_rooms_dropped(Date { day: 27, .. })
   expect price(contract(), event(100, Usage { used: 0, resold: 11 })) fails :too_many_resold(Date {
     day: 27,

@@ -1,12 +1,12 @@
-import ./samples { fewer_on, free_by }
+import ./samples { fewer_on, free_by, march }
 
 // Twenty rooms at 150.00, of which five may go by the 10th.
 fn block() -> Guarantee {
-  Guarantee { booked: 20, price: 150, deadlines: [free_by(10, 25)] }
+  Guarantee { booked: 20, price: 150, deadlines: [free_by(march(10), :percent(25))] }
 }
 
 test "what's guaranteed and unused is a shortfall" {
-  settled = settle(block(), Usage { reductions: [fewer_on(1, 8)], used: 11 })
+  settled = settle(block(), Usage { reductions: [fewer_on(march(1), 8)], used: 11 })
   expect (settled.released, settled.guaranteed, settled.short) == (5, 15, 4)
   expect settled.used_charge == 1650 and settled.shortfall_charge == 600
 }
@@ -16,14 +16,15 @@ test "an allowance doesn't cover no-shows that nobody reported" {
 }
 
 test "resold rooms come off the shortfall, and never earn a refund" {
-  expect settle(block(), Usage { reductions: [fewer_on(1, 8)], used: 11, resold: 3 }).short == 1
+  expect settle(block(), Usage { reductions: [fewer_on(march(1), 8)], used: 11, resold: 3 }).short
+    == 1
 
-  all_resold = settle(block(), Usage { reductions: [fewer_on(1, 8)], used: 11, resold: 9 })
+  all_resold = settle(block(), Usage { reductions: [fewer_on(march(1), 8)], used: 11, resold: 9 })
   expect all_resold.shortfall_charge == 0 and all_resold.used_charge == 1650
 }
 
 test "use beyond the guarantee is charged at the same price" {
-  settled = settle(block(), Usage { reductions: [fewer_on(1, 5)], used: 22 })
+  settled = settle(block(), Usage { reductions: [fewer_on(march(1), 5)], used: 22 })
   expect settled.short == 0 and settled.used_charge == 3300
 }
 
@@ -38,7 +39,7 @@ test "a room shortfall earns too, but a released or a resold room doesn't" {
   settled = settle(block(), Usage { used: 19 }, one_in: 10)
   expect settled.complimentary == 2 and settled.shortfall_charge == 150 and settled.charge() == 2700
 
-  released = Usage { reductions: [fewer_on(1, 1)], used: 19 }
+  released = Usage { reductions: [fewer_on(march(1), 1)], used: 19 }
   expect settle(block(), each(released, Usage { used: 19, resold: 1 }), one_in: 10).complimentary
     == 1
 }
@@ -51,6 +52,10 @@ test "a shortfall that costs nothing earns nothing" {
 test "impossible numbers are refused" {
   expect settle(block(), Usage { used: 0, resold: 20 }).short == 0
   expect settle(block(), Usage { used: 0, resold: 21 }) fails ResoldTooMany {}
-  expect settle(block(), Usage { reductions: [fewer_on(1, 21)], used: 0 }) fails ReducedBelowZero {}
+  expect settle(block(), Usage {
+    reductions: [fewer_on(march(1), 21)],
+    used: 0,
+  }) fails ReducedBelowZero {}
+
   expect settle(block(), Usage { used: Int.max_value() }) fails money.TooLarge {}
 }

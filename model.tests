@@ -7,9 +7,9 @@ import ./guarantees { Guarantee, Usage }
 import ./money { Amount }
 import ./payments { Payment }
 import ./reductions { Allowance, Deadline, Deadlines, Percent, Reduction }
-import ./samples { fewer_on, march }
+import ./samples { fewer_on, free_by, march, printed }
 import ./statement
-import ./surcharges { Rate, Rates, Surcharges }
+import ./surcharges { Rate, Rates, Surcharges, share }
 import ./upgrades { Upgrade }
 
 // Numbers and days are few, so that reductions often share a period or fall on a deadline.
@@ -414,7 +414,7 @@ fn deadlines_of(calendar: Calendar) -> Deadlines {
       :number(count) => :count(count)
     }
 
-    deadlines.push(Deadline { date: march(day), free })
+    deadlines.push(free_by(march(day), free))
   }
 
   deadlines
@@ -422,8 +422,10 @@ fn deadlines_of(calendar: Calendar) -> Deadlines {
 
 // Reports each drop by itself, or each day's drops as one reduction.
 fn reductions_of(line: Line, is_combined: Bool) -> List<Reduction> {
-  if not is_combined { return line.drop_days.map(day => fewer_on(day, 1)) }
-  [6, 5, 4, 3, 2, 1].map(day => fewer_on(day, line.drop_days.count(dropped => dropped == day)))
+  if not is_combined { return line.drop_days.map(day => fewer_on(march(day), 1)) }
+  [6, 5, 4, 3, 2, 1].map(
+    day => fewer_on(march(day), line.drop_days.count(dropped => dropped == day))
+  )
 }
 
 fn rates_of(group: Group) -> Rates {
@@ -552,14 +554,13 @@ test "combining reductions changes nothing on the bill" (party: Party) {
 }
 
 test "every line of the printed bill agrees with the model" (party: Party) {
-  printed = statement.render(bill_of(party, is_combined: false))
-  expect printed.lines().map(line => line.words().list().join(" ")) == model_statement(party)
+  expect printed(bill_of(party, is_combined: false)) == model_statement(party)
 }
 
 // This does what a family would do with a calculator, and knows nothing of how a bill is priced.
 test "the printed amounts add up to the printed total" (party: Party) {
-  printed = statement.render(bill_of(party, is_combined: false))
-  rows = printed.cut_text("\n\n").0.lines()[1..].map(line => line.words().list())
+  text = statement.render(bill_of(party, is_combined: false))
+  rows = text.cut_text("\n\n").0.lines()[1..].map(line => line.words().list())
   for words in rows {
     if words.find("x") is some(at) {
       sign = if words[0] == "Complimentary" { -1 } else { 1 }

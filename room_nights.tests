@@ -3,8 +3,8 @@ import time { Date }
 import ./banquet { Bill, price }
 import ./booking { Block, Contract, Event, Minimum }
 import ./guarantees { Guarantee, Usage }
-import ./reductions { Deadline, Reduction }
-import ./samples { june, may }
+import ./reductions { Reduction }
+import ./samples { fewer_on, free_by, june, may }
 import ./statement
 import ./upgrades { Offer, Upgrade }
 
@@ -22,9 +22,6 @@ fn with_second_night(take contract: Contract) -> Contract {
   contract.nights[june(12)] = Block { booked: 10, price: 150 }
   contract
 }
-
-fn four_free_by(date: Date) -> Deadline { Deadline { date, free: :count(4) } }
-fn four_fewer_on(date: Date) -> Reduction { Reduction { date, fewer: 4 } }
 
 // Every guest comes, and the nights begin on June 11.
 fn stay(nights: [Usage]) -> Event {
@@ -62,8 +59,8 @@ test "a family that takes more than its block gets no credit, and isn't refused"
 }
 
 test "released rooms are among those that count as resold" {
-  contract = Contract { ..one_night(), room_deadlines: [four_free_by(may(12))] }
-  bill = price(contract, stay([Usage { reductions: [four_fewer_on(may(1))], used: 5, resold: 5 }]))
+  contract = Contract { ..one_night(), room_deadlines: [free_by(may(12), :count(4))] }
+  bill = price(contract, stay([Usage { reductions: [fewer_on(may(1), 4)], used: 5, resold: 5 }]))
   expect bill.spending.resale_credit == 500 and bill.spending.shortfall == 1000
   expect bill.total == 7500 and prints(bill, "6 guaranteed, 5 used, 5 resold, 0 short")
 }
@@ -91,30 +88,30 @@ test "the bill says how many counted even if rooms don't count toward a minimum"
 fn late_deadline() -> Contract {
   Contract {
     ..one_night(),
-    room_deadlines: [four_free_by(june(12))],
+    room_deadlines: [free_by(june(12), :count(4))],
     minimum: Minimum { amount: 0 },
   }
 }
 
 test "a reduction that's dated after its night is refused, whatever its number or the deadlines" {
   contract = each(late_deadline(), Contract { ..late_deadline(), room_deadlines: [] })
-  reductions: List<Reduction> = [Reduction { date: june(12), fewer: each(4, 0) }]
+  reductions: List<Reduction> = [fewer_on(june(12), each(4, 0))]
   event = stay([Usage { reductions, used: 6 }])
   expect price(contract, event) fails :reduction_after_night(Date { month: 6, day: 11, .. })
 }
 
 test "a reduction on the night itself uses the allowance of a later deadline" {
-  bill = price(late_deadline(), stay([Usage { reductions: [four_fewer_on(june(11))], used: 6 }]))
+  bill = price(late_deadline(), stay([Usage { reductions: [fewer_on(june(11), 4)], used: 6 }]))
   expect bill.nights[0].rooms.released == 4 and bill.total == 6600
 }
 
 test "a reduction is judged by its own night, and not by an earlier one" {
-  second = Usage { reductions: [four_fewer_on(june(12))], used: 6 }
+  second = Usage { reductions: [fewer_on(june(12), 4)], used: 6 }
   bill = price(with_second_night(late_deadline()), stay([Usage { used: 6 }, second]))
   expect bill.nights.map(night => night.rooms.short) == [4, 0] and bill.total == 7900
 }
 
 test "a guest reduction may be dated after the nights" {
-  event = Event { ..stay([Usage { used: 10 }]), guest_reductions: [four_fewer_on(june(12))] }
+  event = Event { ..stay([Usage { used: 10 }]), guest_reductions: [fewer_on(june(12), 4)] }
   expect price(late_deadline(), event).total == 7000
 }

@@ -1,22 +1,59 @@
-// Short ways to write the values that several tests need.
+// The helpers and the sample parties that several files of tests share.
 import time { Date }
 import ./banquet { Bill }
-import ./reductions { Count, Deadline, Percent, Reduction }
+import ./booking { Block, Contract, Event }
+import ./guarantees { Guarantee, Usage }
+import ./money { Amount, Money }
+import ./reductions { Allowance, Count, Deadline, Reduction }
 import ./statement
+import ./upgrades { Upgrade }
 
-// A day in March 2027.
-pub fn march(day: Int) -> Date { Date.of(2027, 3, day) else panic("March has no such day") }
+pub const largest: Money = Amount.units(Int.max_value())
 
-pub fn may(day: Int) -> Date { Date.of(2027, 5, day) else panic("May has no such day") }
-pub fn june(day: Int) -> Date { Date.of(2027, 6, day) else panic("June has no such day") }
-
-pub fn free_by(day: Int, percent: Percent) -> Deadline {
-  Deadline { date: march(day), free: :percent(percent) }
+pub fn date_of(year: Int, month: Int, day: Int) -> Date {
+  Date.of(year, month, day) else panic("there's no such day")
 }
 
-pub fn fewer_on(day: Int, fewer: Count) -> Reduction { Reduction { date: march(day), fewer } }
+pub fn march(day: Int) -> Date { date_of(2027, 3, day) }
+pub fn april(day: Int) -> Date { date_of(2027, 4, day) }
+pub fn may(day: Int) -> Date { date_of(2027, 5, day) }
+pub fn june(day: Int) -> Date { date_of(2027, 6, day) }
+
+pub fn free_by(date: Date, free: Allowance) -> Deadline { Deadline { date, free } }
+pub fn fewer_on(date: Date, fewer: Count) -> Reduction { Reduction { date, fewer } }
 
 // The printed lines, with single spaces between their words.
 pub fn printed(bill: Bill) -> List<Text> {
   statement.render(bill).lines().map(line => line.words().list().join(" "))
+}
+
+// The printed lines under a title, without their indent.
+pub fn section(bill: Bill, title: Str) -> List<Text> {
+  text = statement.render(bill)
+  below = text.cut_text("\n\n{title}\n").1 else panic("the bill has no such section")
+  below.cut_text("\n\n").0.lines().map(line => "{line.trim_prefix("  ")}")
+}
+
+pub fn extras_of(bill: Bill) -> List<Money> { bill.offers.map(offer => offer.extra) }
+
+pub fn empty_contract() -> Contract {
+  Contract { hall: 0, meals: Guarantee { booked: 0, price: 0, deadlines: [] } }
+}
+
+// It has no minimum, surcharge, deadline or complimentary room. With every room used, it comes to
+// 1,000 + 2,000 + 1,000 + 3,000.
+pub fn plain_contract() -> Contract {
+  Contract {
+    hall: 1000,
+    meals: Guarantee { booked: 40, price: 50, deadlines: [] },
+    nights: Map.of_pairs([
+      (june(11), Block { booked: 10, price: 100 }),
+      (june(12), Block { booked: 20, price: 150 }),
+    ]),
+    upgrades: Map.of_pairs([("cake", Upgrade.flat(300))]),
+  }
+}
+
+pub fn plain_event(first: Usage = Usage { used: 10 }, second: Usage = Usage { used: 20 }) -> Event {
+  Event { attended: 40, nights: Map.of_pairs([(june(11), first), (june(12), second)]) }
 }

@@ -1,13 +1,12 @@
 import ./booking { Block, Minimum }
 import ./guarantees { Guarantee, Usage }
-import ./money { Amount }
-import ./samples { fewer_on, free_by, march }
+import ./samples { empty_contract, fewer_on, free_by, largest, march, printed }
 import ./upgrades { Upgrade }
 
 test "a single meal, room or cent is never left off the bill" {
   contract = Contract {
     hall: 0.01,
-    meals: Guarantee { booked: 3, price: 0.01, deadlines: [free_by(10, 50)] },
+    meals: Guarantee { booked: 3, price: 0.01, deadlines: [free_by(march(10), :percent(50))] },
     nights: Map.of_pairs([(march(27), Block { booked: 3, price: 0.01 })]),
     minimum: Minimum { amount: 0.11 },
     upgrades: Map.of_pairs([
@@ -20,7 +19,7 @@ test "a single meal, room or cent is never left off the bill" {
   }
 
   event = Event {
-    guest_reductions: [fewer_on(1, 1)],
+    guest_reductions: [fewer_on(march(1), 1)],
     attended: 1,
     nights: Map.of_pairs([(march(27), Usage { used: 1, resold: 1 })]),
     upgrades: Set.of(["lemon", "mints"]),
@@ -68,24 +67,22 @@ test "an upgrade's name is printed whole, and as the contract spells it" {
   ordered = "Crème Brûlée for Great-Grandma's 100th, with \"Sparklers\" (10 × 10)"
   offered = "Crème Brûlée for Great-Grandma's 100th, with Berries & 寿 in Chocolate"
   contract = Contract {
-    hall: 0,
-    meals: Guarantee { booked: 0, price: 0, deadlines: [] },
+    ..empty_contract(),
     upgrades: Map.of_pairs([(ordered, Upgrade.flat(2)), (offered, Upgrade.flat(3))]),
   }
 
-  printed = render(banquet.price(contract, Event { attended: 0, upgrades: Set.of([ordered]) }))
-  spaced = printed.lines().map(line => line.words().list().join(" "))
+  spaced = printed(banquet.price(contract, Event { attended: 0, upgrades: Set.of([ordered]) }))
   expect spaced.has("Upgrade: {ordered} 2.00") and spaced.has("{offered} 3.00 3.00")
 }
 
 test shown {
-  -1000                         => "-1,000.00"
-  -100                          => "-100.00"
-  -0.01                         => "-0.01"
-  0                             => "0.00"
-  999.99                        => "999.99"
-  1000                          => "1,000.00"
-  Amount.units(Int.max_value()) => "92,233,720,368,547,758.07"
+  -1000   => "-1,000.00"
+  -100    => "-100.00"
+  -0.01   => "-0.01"
+  0       => "0.00"
+  999.99  => "999.99"
+  1000    => "1,000.00"
+  largest => "92,233,720,368,547,758.07"
 }
 
 test "an amount reads back to the cent" (amount: Amount) {

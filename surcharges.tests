@@ -1,4 +1,5 @@
-import ./money { Amount, TooLarge }
+import ./money { TooLarge }
+import ./samples { largest }
 
 test "tax is on the sum plus its service, or on the sum alone" {
   rates = Rates { service: 22, tax: 8.875 }
@@ -22,7 +23,6 @@ test "the service is rounded before it's taxed" {
 }
 
 test "the largest amount is surcharged exactly, or else refused" {
-  largest: Money = Amount.units(Int.max_value())
   expect levy(Rates { service: 100, tax: 100 }, false, largest).tax == largest
   expect levy(Rates { tax: 8.875 }, true, largest).tax == 8_185_742_682_708_613.53
   expect levy(Rates { service: 0.001 }, true, largest) fails TooLarge {}

@@ -1,42 +1,20 @@
 // What the bill says where its total alone would give a family the wrong idea.
-import time { Date }
 import ./banquet { Bill, price }
 import ./booking { Block, Contract, Event, Minimum }
-import ./guarantees { Guarantee, OneIn, Usage }
-import ./money { Amount, Money }
+import ./guarantees { OneIn, Usage }
+import ./money { Money }
 import ./payments { Payment }
-import ./reductions { Allowance, Deadline, Reduction }
-import ./samples { june, may, printed }
+import ./reductions { Allowance, Reduction }
+import ./samples {
+  april, date_of, empty_contract, extras_of, fewer_on, free_by, june, largest, may, plain_contract,
+  plain_event, printed, section,
+}
 import ./statement
 import ./surcharges { Rates, Surcharges }
 import ./upgrades { Upgrade }
 
-// With every room used, it comes to 1,000 + 2,000 + 1,000 + 3,000.
-fn contract() -> Contract {
-  Contract {
-    hall: 1000,
-    meals: Guarantee { booked: 40, price: 50, deadlines: [] },
-    nights: Map.of_pairs([
-      (june(11), Block { booked: 10, price: 100 }),
-      (june(12), Block { booked: 20, price: 150 }),
-    ]),
-    upgrades: Map.of_pairs([("cake", Upgrade.flat(300))]),
-  }
-}
-
-fn event(first: Usage = Usage { used: 10 }, second: Usage = Usage { used: 20 }) -> Event {
-  Event { attended: 40, nights: Map.of_pairs([(june(11), first), (june(12), second)]) }
-}
-
-// The lines under a title, without their indent.
-fn section(bill: Bill, title: Str) -> List<Text> {
-  text = statement.render(bill)
-  below = text.cut_text("\n\n{title}\n").1 else panic("the bill has no such section")
-  below.cut_text("\n\n").0.lines().map(line => "{line.trim_prefix("  ")}")
-}
-
 fn giving_one_in(rooms: OneIn) -> Contract {
-  Contract { ..contract(), complimentary_one_in: rooms }
+  Contract { ..plain_contract(), complimentary_one_in: rooms }
 }
 
 fn from_shortfall(bill: Bill) -> List<Int> {
@@ -44,7 +22,7 @@ fn from_shortfall(bill: Bill) -> List<Int> {
 }
 
 test "a night warns of complimentary rooms that only its shortfall earned" {
-  bill = price(giving_one_in(10), event(Usage { used: 0 }, Usage { used: 0 }))
+  bill = price(giving_one_in(10), plain_event(Usage { used: 0 }, Usage { used: 0 }))
   expect bill.total == 6600 and from_shortfall(bill) == [1, 2]
   expect section(bill, "Rooms on 2027-06-11") == [
     "10 booked",
@@ -56,7 +34,7 @@ test "a night warns of complimentary rooms that only its shortfall earned" {
 }
 
 test "the warning leaves out the complimentary rooms that used rooms earned" {
-  bill = price(giving_one_in(10), event(second: Usage { used: 15 }))
+  bill = price(giving_one_in(10), plain_event(second: Usage { used: 15 }))
   expect bill.total == 6600 and bill.nights[1].rooms.complimentary == 2
   expect from_shortfall(bill) == [0, 1]
   expect section(bill, "Rooms on 2027-06-11").last() == "10 guaranteed, 10 used, 0 short"
@@ -65,7 +43,7 @@ test "the warning leaves out the complimentary rooms that used rooms earned" {
 }
 
 test "a shortfall that earned nothing gets no warning" {
-  bill = price(giving_one_in(12), event(second: Usage { used: 15 }))
+  bill = price(giving_one_in(12), plain_event(second: Usage { used: 15 }))
   expect bill.total == 6850 and bill.nights[1].rooms.complimentary == 1
   expect from_shortfall(bill) == [0, 0]
   expect section(bill, "Rooms on 2027-06-12").last() == "20 guaranteed, 15 used, 5 short"
@@ -74,27 +52,25 @@ test "a shortfall that earned nothing gets no warning" {
 test "nor does a shortfall on a night that's priced at 0" {
   var free_night = giving_one_in(10)
   free_night.nights[june(11)] = Block { booked: 10, price: 0 }
-  bill = price(free_night, event(Usage { used: 9 }))
+  bill = price(free_night, plain_event(Usage { used: 9 }))
   expect bill.total == 5700 and not statement.render(bill).contains("only if")
   expect from_shortfall(bill) == [0, 0]
 }
 
 fn with_coffee_bar(minimum: Money) -> Contract {
-  var changed = Contract { ..contract(), minimum: Minimum { amount: minimum } }
+  var changed = Contract { ..plain_contract(), minimum: Minimum { amount: minimum } }
   changed.upgrades["coffee bar"] = Upgrade.flat(280)
   changed
 }
 
 fn ordering(names: [Str]) -> Event {
-  Event { ..event(), upgrades: Set.of(names.map(name => "{name}")) }
+  Event { ..plain_event(), upgrades: Set.of(names.map(name => "{name}")) }
 }
-
-fn extras_of(bill: Bill) -> List<Money> { bill.offers.map(offer => offer.extra) }
 
 fn upgrades_end(bill: Bill) -> Text? { section(bill, "Upgrades, each by itself").last() }
 
 test "the bill ends with what the free upgrades would add together" {
-  bill = price(with_coffee_bar(7300), event())
+  bill = price(with_coffee_bar(7300), plain_event())
   expect bill.total == 7300 and bill.free_offers_extra == 280
   expect price(with_coffee_bar(7300), ordering(["cake", "coffee bar"])).total == 7580
   expect statement.render(bill).ends_with("""
@@ -108,10 +84,10 @@ test "the bill ends with what the free upgrades would add together" {
 }
 
 test "it warns of a single cent, but not if they're free together too" {
-  over = price(with_coffee_bar(7579.99), event())
+  over = price(with_coffee_bar(7579.99), plain_event())
   expect upgrades_end(over) == "Together, those that add nothing would add 0.01"
 
-  within = price(with_coffee_bar(7580), event())
+  within = price(with_coffee_bar(7580), plain_event())
   expect within.free_offers_extra == 0
   expect upgrades_end(within) == "coffee bar  280.00           nothing"
 }
@@ -130,7 +106,7 @@ test "the warning includes surcharges, and leaves out an upgrade that isn't free
   }
 
   served.upgrades["prime rib"] = Upgrade.per_meal(10)
-  bill = price(served, event())
+  bill = price(served, plain_event())
   expect bill.total == 7760 and extras_of(bill) == [0, 0, 120]
   expect upgrades_end(bill) == "Together, those that add nothing would add 336.00"
 }
@@ -138,8 +114,7 @@ test "the warning includes surcharges, and leaves out an upgrade that isn't free
 // A party with nothing but a minimum, and a menu of `count` upgrades at one price.
 fn only_upgrades(count: Int, cost: Money, minimum: Money, food: Rates = Rates {}) -> Bill {
   var menu_only = Contract {
-    hall: 0,
-    meals: Guarantee { booked: 0, price: 0, deadlines: [] },
+    ..empty_contract(),
     minimum: Minimum { amount: minimum },
     surcharges: Surcharges { food },
   }
@@ -155,23 +130,20 @@ test "taxes that each round to nothing may come to a cent, however large the sho
 }
 
 test "the bill is refused if what they'd add together is too large, but not if just their prices are" {
-  largest: Money = Amount.units(Int.max_value())
   expect upgrades_end(only_upgrades(2, cost: largest, minimum: largest))
     == "Together, those that add nothing would add 92,233,720,368,547,758.07"
   expect only_upgrades(3, cost: largest, minimum: largest) fails :too_large
 }
 
-fn april_first(year: Int = 2027) -> Date { Date.of(year, 4, 1) else panic("that's a date") }
-
 // Thirty come, and a deadline on May 1 frees up to half of the meals.
 fn after_dropping(guest_reductions: List<Reduction>) -> Bill {
-  var lenient = contract()
-  lenient.meals.deadlines = [Deadline { date: may(1), free: :percent(50) }]
-  price(lenient, Event { ..event(), guest_reductions, attended: 30 })
+  var lenient = plain_contract()
+  lenient.meals.deadlines = [free_by(may(1), :percent(50))]
+  price(lenient, Event { ..plain_event(), guest_reductions, attended: 30 })
 }
 
 test "a reduction after the last deadline is shown as late" {
-  bill = after_dropping([Reduction { date: april_first(2072), fewer: 10 }])
+  bill = after_dropping([fewer_on(date_of(2072, 4, 1), 10)])
   expect bill.total == 7000 and bill.meals.late == 10
   expect section(bill, "Meals") == [
     "40 booked",
@@ -182,45 +154,40 @@ test "a reduction after the last deadline is shown as late" {
 }
 
 test "one on the day of the deadline isn't late" {
-  bill = after_dropping([Reduction { date: may(1), fewer: 10 }])
+  bill = after_dropping([fewer_on(may(1), 10)])
   expect bill.total == 6500 and bill.meals.late == 0
   expect not statement.render(bill).contains("After")
 }
 
 test "late reductions are added up, and identical ones both count" {
-  bill = after_dropping([
-    Reduction { date: may(1), fewer: 4 },
-    Reduction { date: may(2), fewer: 3 },
-    Reduction { date: each(june(1), may(2)), fewer: 3 },
-  ])
+  bill =
+    after_dropping([fewer_on(may(1), 4), fewer_on(may(2), 3), fewer_on(each(june(1), may(2)), 3)])
 
   expect bill.total == 6800 and bill.meals.late == 6
   expect section(bill, "Meals").has("After 2027-05-01: 6 fewer, 0 released free")
 }
 
-fn four_dropped(used: Int) -> Usage {
-  Usage { reductions: [Reduction { date: april_first(), fewer: 4 }], used }
-}
+fn four_dropped(used: Int) -> Usage { Usage { reductions: [fewer_on(april(1), 4)], used } }
 
 fn freeing_rooms(free: Allowance) -> Contract {
-  Contract { ..contract(), room_deadlines: [Deadline { date: may(1), free }] }
+  Contract { ..plain_contract(), room_deadlines: [free_by(may(1), free)] }
 }
 
 test "with no deadline, every reduction is late" {
-  bill = price(contract(), event(second: four_dropped(used: 16)))
+  bill = price(plain_contract(), plain_event(second: four_dropped(used: 16)))
   expect bill.total == 7000 and bill.nights.map(night => night.rooms.late) == [0, 4]
   expect section(bill, "Rooms on 2027-06-12")
     == ["20 booked", "No deadline: 4 fewer, 0 released free", "20 guaranteed, 16 used, 4 short"]
 }
 
 test "a late reduction of 0 gets no line" {
-  guest_reductions: List<Reduction> = [Reduction { date: april_first(), fewer: 0 }]
-  bill = price(contract(), Event { ..event(), guest_reductions })
+  guest_reductions: List<Reduction> = [fewer_on(april(1), 0)]
+  bill = price(plain_contract(), Event { ..plain_event(), guest_reductions })
   expect section(bill, "Meals") == ["40 booked", "40 guaranteed, 40 used, 0 short"]
 }
 
 test "a reduction that's in time but over the allowance isn't late" {
-  bill = price(freeing_rooms(:count(2)), event(second: four_dropped(used: 16)))
+  bill = price(freeing_rooms(:count(2)), plain_event(second: four_dropped(used: 16)))
   expect bill.total == 6700 and bill.nights[1].rooms.late == 0
   expect section(bill, "Rooms on 2027-06-12") == [
     "20 booked",
@@ -231,17 +198,17 @@ test "a reduction that's in time but over the allowance isn't late" {
 
 // The bill has no warning for this, and the instructions say it instead.
 test "a count of rooms is freed on each night by itself" {
-  bill = price(freeing_rooms(:count(4)), event(four_dropped(used: 6), four_dropped(used: 16)))
+  bill = price(freeing_rooms(:count(4)), plain_event(four_dropped(used: 6), four_dropped(used: 16)))
   expect bill.nights.map(night => night.rooms.released) == [4, 4] and bill.total == 6000
 }
 
 // Nor for this, since the program doesn't know today's date.
 test "a payment counts as made, however far off its date is" {
   payments: List<Payment> = [
-    Payment { date: Date.of(2027, 1, 5) else panic("that's a date"), amount: 2000 },
-    Payment { date: Date.of(2099, 6, 1) else panic("that's a date"), amount: 5000 },
+    Payment { date: date_of(2027, 1, 5), amount: 2000 },
+    Payment { date: date_of(2099, 6, 1), amount: 5000 },
   ]
 
-  lines = printed(price(contract(), Event { ..event(), payments }))
+  lines = printed(price(plain_contract(), Event { ..plain_event(), payments }))
   expect lines.has("Paid 7,000.00") and lines.has("Still to pay 0.00")
 }

@@ -1,12 +1,12 @@
 // How surcharges and payments reach the total, the offers and the printed bill.
-import time { Date }
 import ./banquet { Bill, price }
 import ./booking { Block, Contract, Event, Minimum }
 import ./guarantees { Guarantee, Usage }
-import ./money { Amount, Money }
+import ./money { Money }
 import ./payments { Payment }
-import ./reductions { Deadline, Reduction }
-import ./samples { june, may, printed }
+import ./samples {
+  date_of, empty_contract, extras_of, fewer_on, free_by, june, largest, may, printed,
+}
 import ./statement
 import ./surcharges { Rates, Surcharges }
 import ./upgrades { Menu, Offer, Upgrade }
@@ -14,11 +14,7 @@ import ./upgrades { Menu, Offer, Upgrade }
 fn contract() -> Contract {
   Contract {
     hall: 1000,
-    meals: Guarantee {
-      booked: 100,
-      price: 50,
-      deadlines: [Deadline { date: may(1), free: :percent(20) }],
-    },
+    meals: Guarantee { booked: 100, price: 50, deadlines: [free_by(may(1), :percent(20))] },
     nights: Map.of_pairs([(june(11), Block { booked: 10, price: 100 })]),
     minimum: Minimum { amount: 5000, counts_hall: false, counts_rooms: false },
     upgrades: Map.of_pairs([
@@ -36,18 +32,13 @@ fn contract() -> Contract {
 // 80 meals and 9 rooms are billed.
 fn event() -> Event {
   Event {
-    guest_reductions: [Reduction { date: may(1), fewer: 30 }],
+    guest_reductions: [fewer_on(may(1), 30)],
     attended: 70,
     nights: Map.of_pairs([(june(11), Usage { used: 7, resold: 1 })]),
   }
 }
 
 fn with_toast() -> Event { Event { ..event(), upgrades: Set.of(["toast"]) } }
-
-// A contract with nothing in it.
-fn bare() -> Contract {
-  Contract { hall: 0, meals: Guarantee { booked: 0, price: 0, deadlines: [] } }
-}
 
 fn surcharge_lines(bill: Bill) -> List<Text> { printed(bill).filter(line => line.contains("% of")) }
 
@@ -103,8 +94,6 @@ fn surcharging_shortfall(minimum: Minimum = contract().minimum) -> Contract {
   Contract { ..contract(), minimum, surcharges }
 }
 
-fn extras_of(bill: Bill) -> List<Money> { bill.offers.map(offer => offer.extra) }
-
 test "a surcharged shortfall is in the food group, so an upgrade within it is still free" {
   bill = price(surcharging_shortfall(), event())
   expect printed(bill).has("Service on food 22% of 5,000.00 1,100.00")
@@ -130,7 +119,11 @@ test "it can be if there's no night or no minimum" {
 }
 
 test "a group is rounded once, and not night by night" {
-  var two_nights = Contract { ..bare(), surcharges: Surcharges { rooms: Rates { tax: 5 } } }
+  var two_nights = Contract {
+    ..empty_contract(),
+    surcharges: Surcharges { rooms: Rates { tax: 5 } },
+  }
+
   var stay = Event { attended: 0 }
   for day in [11, 12] {
     two_nights.nights[june(day)] = Block { booked: 1, price: 99.90 }
@@ -147,7 +140,8 @@ test "a surcharge that rounds to nothing has no line, and a rate keeps the zeros
     food: Rates { service: 0.001, tax: 10 },
   }
 
-  bill = price(Contract { ..bare(), hall: 10, surcharges }, Event { attended: 0, extras: 1 })
+  bill =
+    price(Contract { ..empty_contract(), hall: 10, surcharges }, Event { attended: 0, extras: 1 })
   expect surcharge_lines(bill) == [
     "Service on hall 100% of 10.00 10.00",
     "Tax on hall 0.05% of 20.00 0.01",
@@ -155,26 +149,23 @@ test "a surcharge that rounds to nothing has no line, and a rate keeps the zeros
   ]
 }
 
-fn largest() -> Money { Amount.units(Int.max_value()) }
-
 test "a total or an offer that's too large with its surcharges is refused" {
   surcharges = Surcharges { hall: Rates { tax: 0.001 }, food: Rates { tax: 0.001 } }
   nobody = Event { attended: 0 }
-  expect price(Contract { ..bare(), hall: largest(), surcharges }, nobody) fails :too_large
+  expect price(Contract { ..empty_contract(), hall: largest, surcharges }, nobody) fails :too_large
 
-  upgrades: Menu = Map.of_pairs([("moon", Upgrade.flat(largest()))])
-  expect price(Contract { ..bare(), upgrades, surcharges }, nobody) fails :too_large
+  upgrades: Menu = Map.of_pairs([("moon", Upgrade.flat(largest))])
+  expect price(Contract { ..empty_contract(), upgrades, surcharges }, nobody) fails :too_large
 }
 
 test "an offer is quoted if what it adds fits, though the total with it wouldn't" {
-  upgrades: Menu = Map.of_pairs([("moon", Upgrade.flat(largest()))])
-  bill = price(Contract { ..bare(), upgrades }, Event { attended: 0, extras: largest() })
-  expect bill.total == largest() and bill.offers[0].extra == largest()
+  upgrades: Menu = Map.of_pairs([("moon", Upgrade.flat(largest))])
+  bill = price(Contract { ..empty_contract(), upgrades }, Event { attended: 0, extras: largest })
+  expect bill.total == largest and bill.offers[0].extra == largest
 }
 
 fn deposits() -> List<Payment> {
-  january = Date.of(2027, 1, 15) else panic("that's a date")
-  [Payment { date: may(20), amount: 3000 }, Payment { date: january, amount: 2000 }]
+  [Payment { date: may(20), amount: 3000 }, Payment { date: date_of(2027, 1, 15), amount: 2000 }]
 }
 
 fn after_paying(payments: List<Payment>) -> Bill {
@@ -223,7 +214,7 @@ test "a payment of nothing still has its section" {
 }
 
 test "payments that are too large together are refused" {
-  most = Payment { date: may(1), amount: largest() }
-  expect after_paying([most]).refund == largest() - 8434.60
+  most = Payment { date: may(1), amount: largest }
+  expect after_paying([most]).refund == largest - 8434.60
   expect after_paying([most, Payment { date: may(1), amount: 0.01 }]) fails :too_large
 }
