@@ -1,11 +1,12 @@
 // The helpers and the sample parties that several files of tests share.
 import time { Date }
 import ./banquet { Bill }
-import ./booking { Block, Contract, Event }
+import ./booking { Block, Contract, Event, Minimum }
 import ./guarantees { Guarantee, Usage }
 import ./money { Amount, Money }
 import ./reductions { Allowance, Count, Deadline, Reduction }
 import ./statement
+import ./surcharges { Rates, Surcharges }
 import ./upgrades { Upgrade }
 
 pub const largest: Money = Amount.units(Int.max_value())
@@ -56,4 +57,32 @@ pub fn plain_contract() -> Contract {
 
 pub fn plain_event(first: Usage = Usage { used: 10 }, second: Usage = Usage { used: 20 }) -> Event {
   Event { attended: 40, nights: Map.of_pairs([(june(11), first), (june(12), second)]) }
+}
+
+// Each group has its own rates, and only the food counts toward the minimum.
+pub fn surcharged_contract() -> Contract {
+  Contract {
+    hall: 1000,
+    meals: Guarantee { booked: 100, price: 50, deadlines: [free_by(may(1), :percent(20))] },
+    nights: Map.of_pairs([(june(11), Block { booked: 10, price: 100 })]),
+    minimum: Minimum { amount: 5000, counts_hall: false, counts_rooms: false },
+    upgrades: Map.of_pairs([
+      ("toast", Upgrade.per_meal(7.50)),
+      ("prime rib", Upgrade.per_meal(14)),
+    ]),
+    surcharges: Surcharges {
+      hall: Rates { tax: 8.875 },
+      food: Rates { service: 22, tax: 8.875 },
+      rooms: Rates { tax: 14.75 },
+    },
+  }
+}
+
+// 80 meals and 9 rooms are billed.
+pub fn surcharged_event() -> Event {
+  Event {
+    guest_reductions: [fewer_on(may(1), 30)],
+    attended: 70,
+    nights: Map.of_pairs([(june(11), Usage { used: 7, resold: 1 })]),
+  }
 }

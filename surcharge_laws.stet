@@ -1,7 +1,7 @@
 // Rules about surcharges and payments. They're worded from what a family sees on its bill, and use
 // none of the formulas that work a surcharge out.
 import time { Date }
-import ./banquet { Bill, charged, price, surcharged }
+import ./banquet { charged, price, surcharged }
 import ./bill_laws { differ_only_in_rooms, paid_by_others }
 import ./booking { Block, Contract, Event }
 import ./money { Money }

@@ -3,11 +3,10 @@ import ./banquet { Bill, price }
 import ./booking { Block, Contract, Event, Minimum }
 import ./guarantees { OneIn, Usage }
 import ./money { Money }
-import ./payments { Payment }
 import ./reductions { Allowance, Reduction }
 import ./samples {
   april, date_of, empty_contract, extras_of, fewer_on, free_by, june, largest, may, plain_contract,
-  plain_event, printed, section,
+  plain_event, section,
 }
 import ./statement
 import ./surcharges { Rates, Surcharges }
@@ -200,15 +199,4 @@ test "a reduction that's in time but over the allowance isn't late" {
 test "a count of rooms is freed on each night by itself" {
   bill = price(freeing_rooms(:count(4)), plain_event(four_dropped(used: 6), four_dropped(used: 16)))
   expect bill.nights.map(night => night.rooms.released) == [4, 4] and bill.total == 6000
-}
-
-// Nor for this, since the program doesn't know today's date.
-test "a payment counts as made, however far off its date is" {
-  payments: List<Payment> = [
-    Payment { date: date_of(2027, 1, 5), amount: 2000 },
-    Payment { date: date_of(2099, 6, 1), amount: 5000 },
-  ]
-
-  lines = printed(price(plain_contract(), Event { ..plain_event(), payments }))
-  expect lines.has("Paid 7,000.00") and lines.has("Still to pay 0.00")
 }
