@@ -1,20 +1,22 @@
-// How complimentary rooms reach the total, the minimum, the surcharges and the printed bill.
+// Which rooms are complimentary, what they take off the bill, and when it warns of them.
 import ./banquet { Bill, price }
 import ./booking { Block, Contract, Minimum }
-import ./guarantees { OneIn, Usage }
+import ./guarantees { Guarantee, OneIn, Usage, settle }
 import ./money { Amount }
 import ./reductions { Deadline }
-import ./samples { fewer_on, free_by, june, may, plain_contract, plain_event, printed }
+import ./samples {
+  fewer_on, free_by, june, march, may, plain_contract, plain_event, printed, section, twenty_rooms,
+}
 import ./statement
 import ./surcharges { Rates, Surcharges }
 import ./upgrades { Offer }
 
-fn contract(one_in: OneIn? = 10) -> Contract {
-  Contract { ..plain_contract(), complimentary_one_in: one_in }
+fn giving_one_in(rooms: OneIn?) -> Contract {
+  Contract { ..plain_contract(), complimentary_one_in: rooms }
 }
 
 fn with_first_night(block: Block) -> Contract {
-  var changed = contract()
+  var changed = giving_one_in(10)
   changed.nights[june(11)] = block
   changed
 }
@@ -25,8 +27,32 @@ fn complimentary_lines(bill: Bill) -> List<Text> {
   printed(bill).filter(line => line.starts_with("Complimentary"))
 }
 
+test "each full ten rooms earn a complimentary one, which changes neither charge" {
+  settled = settle(twenty_rooms(), Usage { used: 29 }, one_in: 10)
+  expect settled.complimentary == 2 and settled.complimentary_credit == 300
+  expect settled.used_charge == 4350 and settled.short == 0 and settled.charge() == 4050
+  expect settle(twenty_rooms(), Usage { used: 29 }).complimentary == 0
+}
+
+test "a room shortfall earns too, but a released or a resold room doesn't" {
+  settled = settle(twenty_rooms(), Usage { used: 19 }, one_in: 10)
+  expect settled.complimentary == 2 and settled.shortfall_charge == 150 and settled.charge() == 2700
+
+  released = Usage { reductions: [fewer_on(march(1), 1)], used: 19 }
+  expect settle(
+    twenty_rooms(),
+    each(released, Usage { used: 19, resold: 1 }),
+    one_in: 10,
+  ).complimentary == 1
+}
+
+test "a shortfall that costs nothing earns nothing" {
+  free_block = Guarantee { ..twenty_rooms(), price: 0 }
+  expect settle(free_block, Usage { used: 19 }, one_in: 10).complimentary == 1
+}
+
 test "one room in ten comes off the bill, on a line of its own" {
-  bill = price(contract(), plain_event())
+  bill = price(giving_one_in(10), plain_event())
   rooms = bill.nights[1].rooms
   expect rooms.used_charge == 3000
     and rooms.complimentary == 2
@@ -47,20 +73,20 @@ test "one room in ten comes off the bill, on a line of its own" {
 }
 
 test "there are none unless the contract gives them and a night has enough rooms" {
-  bill = price(contract(each(none, 25, Int.max_value())), plain_event())
+  bill = price(giving_one_in(each(none, 25, Int.max_value())), plain_event())
   expect bill.total == 7000 and counts(bill) == [0, 0] and complimentary_lines(bill) == []
   expect bill.nights.all(night => night.rooms.complimentary_credit == 0)
 }
 
 test "what's left over doesn't carry to another night" {
-  bill = price(contract(12), plain_event())
+  bill = price(giving_one_in(12), plain_event())
   expect complimentary_lines(bill) == ["Complimentary rooms on 2027-06-12 1 x 150.00 -150.00"]
   expect bill.total == 6850
 }
 
 test "rooms beyond the block earn too" {
   for (used, earned) in [(19, 1), (20, 2)] {
-    bill = price(contract(), plain_event(Usage { used }))
+    bill = price(giving_one_in(10), plain_event(Usage { used }))
     expect counts(bill) == [earned, 2] and bill.total == 7500
   }
 }
@@ -68,20 +94,20 @@ test "rooms beyond the block earn too" {
 test "released rooms earn nothing" {
   room_deadlines: List<Deadline> = [free_by(may(1), :percent(20))]
   second = Usage { reductions: [fewer_on(may(1), 4)], used: 16 }
-  bill = price(Contract { ..contract(), room_deadlines }, plain_event(second: second))
+  bill = price(Contract { ..giving_one_in(10), room_deadlines }, plain_event(second: second))
   expect counts(bill) == [1, 1] and bill.total == 6150
 }
 
 test "a complimentary room carries no service or tax" {
   surcharges = Surcharges { rooms: Rates { service: 5, tax: 14.75 } }
-  bill = price(Contract { ..contract(), surcharges }, plain_event())
+  bill = price(Contract { ..giving_one_in(10), surcharges }, plain_event())
   expect printed(bill).has("Service on rooms 5% of 3,600.00 180.00")
   expect printed(bill).has("Tax on rooms 14.75% of 3,780.00 557.55")
   expect bill.total == 7337.55
 }
 
 test "a complimentary room doesn't count toward the minimum" {
-  bill = price(Contract { ..contract(), minimum: Minimum { amount: 7000 } }, plain_event())
+  bill = price(Contract { ..giving_one_in(10), minimum: Minimum { amount: 7000 } }, plain_event())
   expect printed(bill).has("Charges that count 6,600.00")
   expect bill.spending.shortfall == 400 and bill.total == 7000
   expect bill.offers == [Offer { name: "cake", cost: 300, extra: 0 }]
@@ -89,7 +115,7 @@ test "a complimentary room doesn't count toward the minimum" {
 
 test "nor does it come off a minimum that leaves out the rooms" {
   minimum = Minimum { amount: 3100, counts_rooms: false }
-  bill = price(Contract { ..contract(), minimum }, plain_event())
+  bill = price(Contract { ..giving_one_in(10), minimum }, plain_event())
   expect bill.spending.shortfall == 100 and bill.total == 6700
   expect bill.offers == [Offer { name: "cake", cost: 300, extra: 200 }]
 }
@@ -101,15 +127,15 @@ test "a credit of zero has no sign" {
 }
 
 test "every other room may be complimentary" {
-  bill = price(contract(2), plain_event())
+  bill = price(giving_one_in(2), plain_event())
   expect complimentary_lines(bill)[1] == "Complimentary rooms on 2027-06-12 10 x 150.00 -1,500.00"
   expect bill.total == 5000
 }
 
 // If only used rooms earned, nine of the ten would cost 6,700.
 test "an empty room doesn't raise the total by losing a complimentary one" {
-  expect price(contract(), plain_event(Usage { used: each(0..=10) })).total == 6600
-  expect printed(price(contract(), plain_event(Usage { used: 9 })))[3..6] == [
+  expect price(giving_one_in(10), plain_event(Usage { used: each(0..=10) })).total == 6600
+  expect printed(price(giving_one_in(10), plain_event(Usage { used: 9 })))[3..6] == [
     "Rooms on 2027-06-11 9 x 100.00 900.00",
     "Room shortfall on 2027-06-11 1 x 100.00 100.00",
     "Complimentary rooms on 2027-06-11 1 x 100.00 -100.00",
@@ -117,7 +143,7 @@ test "an empty room doesn't raise the total by losing a complimentary one" {
 }
 
 test "a resold room earns nothing, and keeps its credit toward the minimum" {
-  with_minimum = Contract { ..contract(), minimum: Minimum { amount: 7000 } }
+  with_minimum = Contract { ..giving_one_in(10), minimum: Minimum { amount: 7000 } }
   bill = price(with_minimum, plain_event(Usage { used: 9, resold: 1 }))
   expect counts(bill) == [0, 2] and bill.nights[0].rooms.short == 0
   expect bill.spending.resale_credit == 100 and bill.spending.shortfall == 300
@@ -134,4 +160,43 @@ test "a night is too large only if an amount that the bill shows is" {
 
   expect price(lavish, plain_event(Usage { used: each(1, 2) })).total == dear + dear + 4500
   expect price(lavish, plain_event(Usage { used: each(0, 3) })) fails :too_large
+}
+
+fn from_shortfall(bill: Bill) -> List<Int> {
+  bill.nights.map(night => night.rooms.complimentary_from_shortfall)
+}
+
+test "a night warns of complimentary rooms that only its shortfall earned" {
+  bill = price(giving_one_in(10), plain_event(Usage { used: 0 }, Usage { used: 0 }))
+  expect bill.total == 6600 and from_shortfall(bill) == [1, 2]
+  expect section(bill, "Rooms on 2027-06-11") == [
+    "10 booked",
+    "10 guaranteed, 0 used, 10 short",
+    "Complimentary only if the hotel counts the shortfall: 1 x 100.00",
+  ]
+  expect section(bill, "Rooms on 2027-06-12").last()
+    == "Complimentary only if the hotel counts the shortfall: 2 x 150.00"
+}
+
+test "the warning leaves out the complimentary rooms that used rooms earned" {
+  bill = price(giving_one_in(10), plain_event(second: Usage { used: 15 }))
+  expect bill.total == 6600 and bill.nights[1].rooms.complimentary == 2
+  expect from_shortfall(bill) == [0, 1]
+  expect section(bill, "Rooms on 2027-06-11").last() == "10 guaranteed, 10 used, 0 short"
+  expect section(bill, "Rooms on 2027-06-12").last()
+    == "Complimentary only if the hotel counts the shortfall: 1 x 150.00"
+}
+
+test "a shortfall that earned nothing gets no warning" {
+  bill = price(giving_one_in(12), plain_event(second: Usage { used: 15 }))
+  expect bill.total == 6850 and bill.nights[1].rooms.complimentary == 1
+  expect from_shortfall(bill) == [0, 0]
+  expect section(bill, "Rooms on 2027-06-12").last() == "20 guaranteed, 15 used, 5 short"
+}
+
+test "nor does a shortfall on a night that's priced at 0" {
+  free_night = with_first_night(Block { booked: 10, price: 0 })
+  bill = price(free_night, plain_event(Usage { used: 9 }))
+  expect bill.total == 5700 and not statement.render(bill).contains("only if")
+  expect from_shortfall(bill) == [0, 0]
 }

@@ -37,6 +37,10 @@ pub fn section(bill: Bill, title: Str) -> List<Text> {
 
 pub fn extras_of(bill: Bill) -> List<Money> { bill.offers.map(offer => offer.extra) }
 
+pub fn ordering(names: [Str], event: Event) -> Event {
+  Event { ..event, upgrades: Set.of(names.map(name => "{name}")) }
+}
+
 pub fn empty_contract() -> Contract {
   Contract { hall: 0, meals: Guarantee { booked: 0, price: 0, deadlines: [] } }
 }
@@ -85,4 +89,9 @@ pub fn surcharged_event() -> Event {
     attended: 70,
     nights: Map.of_pairs([(june(11), Usage { used: 7, resold: 1 })]),
   }
+}
+
+// Twenty rooms at 150.00, of which five may go by the 10th.
+pub fn twenty_rooms() -> Guarantee {
+  Guarantee { booked: 20, price: 150, deadlines: [free_by(march(10), :percent(25))] }
 }

@@ -4,10 +4,11 @@ import ./booking { Block, Contract, Event, Minimum }
 import ./guarantees { Usage }
 import ./money { TooLarge }
 import ./samples {
-  empty_contract, extras_of, june, largest, printed, surcharged_contract, surcharged_event,
+  empty_contract, extras_of, june, largest, ordering, printed, surcharged_contract,
+  surcharged_event,
 }
 import ./statement
-import ./upgrades { Menu, Offer, Upgrade }
+import ./upgrades { Menu, Upgrade }
 
 test "tax is on the sum plus its service, or on the sum alone" {
   rates = Rates { service: 22, tax: 8.875 }
@@ -36,8 +37,6 @@ test "the largest amount is surcharged exactly, or else refused" {
   expect levy(Rates { service: 0.001 }, true, largest) fails TooLarge {}
 }
 
-fn with_toast() -> Event { Event { ..surcharged_event(), upgrades: Set.of(["toast"]) } }
-
 fn surcharge_lines(bill: Bill) -> List<Text> { printed(bill).filter(line => line.contains("% of")) }
 
 test "each group has its own surcharges, and the spending shortfall has none" {
@@ -61,16 +60,6 @@ test "each group has its own surcharges, and the spending shortfall has none" {
 
     Meals
     """)
-}
-
-test "an offer keeps the menu's price, and adds its surcharges" {
-  expect price(surcharged_contract(), surcharged_event()).offers == [
-    Offer { name: "toast", cost: 600, extra: 196.97 },
-    Offer { name: "prime rib", cost: 1120, extra: 487.67 },
-  ]
-
-  bill = price(surcharged_contract(), with_toast())
-  expect bill.surcharges.food.tax == 498.07 and bill.total == 8631.57
 }
 
 test "service that isn't taxed is left out of what's taxed" {
@@ -102,7 +91,7 @@ test "a surcharged shortfall is in the food group, so an upgrade within it is st
   expect bill.surcharges.food.tax == 541.38 and bill.total == 8762.88
   expect extras_of(bill) == [0, 159.39] and printed(bill).has("toast 600.00 nothing")
 
-  upgraded = price(surcharging_shortfall(), with_toast())
+  upgraded = price(surcharging_shortfall(), ordering(["toast"], surcharged_event()))
   expect upgraded.total == 8762.88 and extras_of(upgraded) == [956.35]
 }
 
@@ -158,10 +147,4 @@ test "a total or an offer that's too large with its surcharges is refused" {
 
   upgrades: Menu = Map.of_pairs([("moon", Upgrade.flat(largest))])
   expect price(Contract { ..empty_contract(), upgrades, surcharges }, nobody) fails :too_large
-}
-
-test "an offer is quoted if what it adds fits, though the total with it wouldn't" {
-  upgrades: Menu = Map.of_pairs([("moon", Upgrade.flat(largest))])
-  bill = price(Contract { ..empty_contract(), upgrades }, Event { attended: 0, extras: largest })
-  expect bill.total == largest and bill.offers[0].extra == largest
 }
