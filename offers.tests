@@ -3,12 +3,36 @@ import ./banquet { Bill, price }
 import ./booking { Contract, Event, Minimum }
 import ./money { Money }
 import ./samples {
-  empty_contract, extras_of, largest, ordering, plain_contract, plain_event, section,
-  surcharged_contract, surcharged_event,
+  empty_contract, extras_of, fewer_on, largest, march, minimum_contract, minimum_event, ordering,
+  plain_contract, plain_event, section, surcharged_contract, surcharged_event,
 }
 import ./statement
-import ./surcharges { Rates, Surcharges }
-import ./upgrades { Menu, Offer, Upgrade }
+import ./surcharges { FoodTab, Rates, Surcharges }
+import ./upgrades { Menu, Offer, Upgrade, offers }
+
+test "an upgrade is free up to the last cent that's owed anyway" {
+  menu: Menu = Map.of_pairs([("wine", Upgrade.per_meal(2.50)), ("cake", Upgrade.flat(100.01))])
+  tab = FoodTab.new(Surcharges {}, food: 0, shortfall: 100)
+  expect offers(menu, Set(), 40, tab).map(offer => offer.is_free()) == [true, false]
+  expect offers(menu, Set.of(["wine"]), 40, tab)
+    == [Offer { name: "cake", cost: 100.01, extra: 0.01 }]
+}
+
+test "upgrades that are free one at a time may not be free together" {
+  smaller = Event { ..minimum_event(80), guest_reductions: [fewer_on(march(1), 20)] }
+  expect price(minimum_contract(), smaller).offers
+    == [Offer { name: "wine", cost: 800, extra: 0 }, Offer { name: "cake", cost: 300, extra: 0 }]
+
+  with_wine = price(minimum_contract(), ordering(["wine"], smaller))
+  expect with_wine.total == 8000
+  expect with_wine.offers == [Offer { name: "cake", cost: 300, extra: 100 }]
+  expect price(minimum_contract(), ordering(["wine", "cake"], smaller)).total == 8100
+}
+
+test "money for uneaten meals can't also buy upgrades, which cover those meals too" {
+  expect price(minimum_contract(), minimum_event(70)).offers[0]
+    == Offer { name: "wine", cost: 1000, extra: 1000 }
+}
 
 test "an offer keeps the menu's price, and adds its surcharges" {
   expect price(surcharged_contract(), surcharged_event()).offers == [

@@ -95,3 +95,25 @@ pub fn surcharged_event() -> Event {
 pub fn twenty_rooms() -> Guarantee {
   Guarantee { booked: 20, price: 150, deadlines: [free_by(march(10), :percent(25))] }
 }
+
+// With everyone there it comes to 1,000 + 5,000 + 2,000, which is just the minimum.
+pub fn minimum_contract() -> Contract {
+  Contract {
+    hall: 1000,
+    meals: Guarantee { booked: 100, price: 50, deadlines: [free_by(march(10), :percent(20))] },
+    nights: Map.of_pairs([
+      (march(27), Block { booked: 10, price: 100 }),
+      (march(28), Block { booked: 5, price: 200 }),
+    ]),
+    room_deadlines: [free_by(march(10), :percent(20))],
+    minimum: Minimum { amount: 8000 },
+    upgrades: Map.of_pairs([("wine", Upgrade.per_meal(10)), ("cake", Upgrade.flat(300))]),
+  }
+}
+
+pub fn minimum_event(attended: Count, first_night: Usage = Usage { used: 10 }) -> Event {
+  Event {
+    attended,
+    nights: Map.of_pairs([(march(27), first_night), (march(28), Usage { used: 5 })]),
+  }
+}

@@ -1,3 +1,4 @@
+// How the bill is laid out, and how its amounts and names are written.
 import ./booking { Block, Minimum }
 import ./guarantees { Guarantee, Usage }
 import ./samples { empty_contract, fewer_on, free_by, largest, march, printed }

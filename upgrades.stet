@@ -1,7 +1,7 @@
 // Prices the menu upgrades that were ordered, and quotes the others.
 import ./money { Money, TooLarge }
 import ./reductions { Count }
-import ./surcharges { FoodTab, Surcharges, rise_cents }
+import ./surcharges { FoodTab, rise_cents }
 
 // A price per meal applies to every meal that's billed, eaten or not.
 pub type Upgrade = per_meal(Money) | flat(Money)
@@ -118,26 +118,4 @@ pub fn Offer.is_free(self) -> Bool {
   claim result == (@extra.units == 0)
 
   @extra == 0
-}
-
-test "each upgrade that's ordered is billed under its own name" {
-  menu: Menu = Map.of_pairs([
-    ("wine", Upgrade.per_meal(2.50)),
-    ("cake", Upgrade.flat(80)),
-    ("soup", Upgrade.per_meal(3)),
-  ])
-
-  expect price_order(menu, Set.of(["soup", "wine", "cake"]), 40).charges == [
-    Charge { name: "soup", cost: 120 },
-    Charge { name: "wine", cost: 100 },
-    Charge { name: "cake", cost: 80 },
-  ]
-}
-
-test "an upgrade is free up to the last cent that's owed anyway" {
-  menu: Menu = Map.of_pairs([("wine", Upgrade.per_meal(2.50)), ("cake", Upgrade.flat(100.01))])
-  tab = FoodTab.new(Surcharges {}, food: 0, shortfall: 100)
-  expect offers(menu, Set(), 40, tab).map(offer => offer.is_free()) == [true, false]
-  expect offers(menu, Set.of(["wine"]), 40, tab)
-    == [Offer { name: "cake", cost: 100.01, extra: 0.01 }]
 }

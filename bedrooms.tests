@@ -4,7 +4,7 @@ import ./banquet { Bill, price }
 import ./booking { Block, Contract, Event, Minimum }
 import ./guarantees { Guarantee, Usage }
 import ./reductions { Reduction }
-import ./samples { fewer_on, free_by, june, may }
+import ./samples { fewer_on, free_by, june, march, may, minimum_contract, minimum_event }
 import ./statement
 import ./upgrades { Offer, Upgrade }
 
@@ -114,4 +114,10 @@ test "a reduction is judged by its own night, and not by an earlier one" {
 test "a guest reduction may be dated after the nights" {
   event = Event { ..stay([Usage { used: 10 }]), guest_reductions: [fewer_on(june(12), 4)] }
   expect price(late_deadline(), event).total == 7000
+}
+
+test "each night stands alone" {
+  var uneven = minimum_event(100, Usage { used: 12 })
+  uneven.nights[march(28)] = Usage { used: 3 }
+  expect price(minimum_contract(), uneven).nights.map(night => night.rooms.short) == [0, 2]
 }
