@@ -4,7 +4,10 @@ import ./banquet { Bill, price }
 import ./booking { Block, Contract, Event, Minimum }
 import ./guarantees { Guarantee, Usage }
 import ./reductions { Reduction }
-import ./samples { fewer_on, free_by, june, march, may, minimum_contract, minimum_event }
+import ./samples {
+  fewer_on, free_by, june, march, may, minimum_contract, minimum_event, plain_contract, plain_event,
+  printed,
+}
 import ./statement
 import ./upgrades { Offer, Upgrade }
 
@@ -120,4 +123,20 @@ test "each night stands alone" {
   var uneven = minimum_event(100, Usage { used: 12 })
   uneven.nights[march(28)] = Usage { used: 3 }
   expect price(minimum_contract(), uneven).nights.map(night => night.rooms.short) == [0, 2]
+}
+
+test "the nights are in the contract's order, and not the event's or the calendar's" {
+  nights = Map.of_pairs([
+    (june(12), Block { booked: 20, price: 150 }),
+    (june(11), Block { booked: 10, price: 100 }),
+  ])
+
+  bill = price(Contract { ..plain_contract(), nights }, plain_event())
+  expect bill.total == 7000
+  expect printed(bill).filter(line => line.starts_with("Rooms on")) == [
+    "Rooms on 2027-06-12 20 x 150.00 3,000.00",
+    "Rooms on 2027-06-11 10 x 100.00 1,000.00",
+    "Rooms on 2027-06-12",
+    "Rooms on 2027-06-11",
+  ]
 }

@@ -120,6 +120,12 @@ test "nor does it come off a minimum that leaves out the rooms" {
   expect bill.offers == [Offer { name: "cake", cost: 300, extra: 200 }]
 }
 
+test "an empty room on a night that's priced at 0 is still a shortfall, but earns nothing" {
+  bill = price(with_first_night(Block { booked: 10, price: 0 }), plain_event(Usage { used: 9 }))
+  expect printed(bill).has("Room shortfall on 2027-06-11 1 x 0.00 0.00") and bill.total == 5700
+  expect complimentary_lines(bill) == ["Complimentary rooms on 2027-06-12 2 x 150.00 -300.00"]
+}
+
 test "a credit of zero has no sign" {
   bill = price(with_first_night(Block { booked: 10, price: 0 }), plain_event())
   expect complimentary_lines(bill)[0] == "Complimentary rooms on 2027-06-11 1 x 0.00 0.00"

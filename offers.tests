@@ -3,8 +3,9 @@ import ./banquet { Bill, price }
 import ./booking { Contract, Event, Minimum }
 import ./money { Money }
 import ./samples {
-  empty_contract, extras_of, fewer_on, largest, march, minimum_contract, minimum_event, ordering,
-  plain_contract, plain_event, section, surcharged_contract, surcharged_event,
+  april, empty_contract, extras_of, fewer_on, free_by, largest, march, may, minimum_contract,
+  minimum_event, ordering, plain_contract, plain_event, printed, section, surcharged_contract,
+  surcharged_event,
 }
 import ./statement
 import ./surcharges { FoodTab, Rates, Surcharges }
@@ -32,6 +33,18 @@ test "upgrades that are free one at a time may not be free together" {
 test "money for uneaten meals can't also buy upgrades, which cover those meals too" {
   expect price(minimum_contract(), minimum_event(70)).offers[0]
     == Offer { name: "wine", cost: 1000, extra: 1000 }
+}
+
+test "with no meal to bill, a per-meal upgrade is offered at nothing" {
+  var contract = plain_contract()
+  contract.meals.deadlines = [free_by(may(1), :count(100))]
+  contract.upgrades["prime rib"] = Upgrade.per_meal(10)
+  event = Event { ..plain_event(), guest_reductions: [fewer_on(april(1), 40)], attended: 0 }
+
+  bill = price(contract, event)
+  expect section(bill, "Meals")[1].ends_with(", 40 released free (up to 100 allowed)")
+  expect printed(bill).has("Meals eaten 0 x 50.00 0.00") and bill.total == 5000
+  expect printed(bill).last() == "prime rib 0.00 nothing"
 }
 
 test "an offer keeps the menu's price, and adds its surcharges" {

@@ -1,7 +1,10 @@
 // How the bill is laid out, and how its amounts and names are written.
 import ./booking { Block, Minimum }
 import ./guarantees { Guarantee, Usage }
-import ./samples { empty_contract, fewer_on, free_by, largest, march, printed }
+import ./samples {
+  april, empty_contract, fewer_on, free_by, largest, march, may, plain_contract, plain_event,
+  printed,
+}
 import ./upgrades { Upgrade }
 
 test "a single meal, room or cent is never left off the bill" {
@@ -62,6 +65,26 @@ test "a single meal, room or cent is never left off the bill" {
       napkins   1.00              0.99
 
     """
+}
+
+test "a night's section has its deadlines, its late reductions, its counts and its warning" {
+  contract = Contract {
+    ..plain_contract(),
+    room_deadlines: [free_by(april(1), :count(2)), free_by(may(1), :percent(10))],
+    complimentary_one_in: 5,
+  }
+
+  second = Usage { reductions: [fewer_on(march(1), 5), fewer_on(may(2), 3)], used: 9, resold: 1 }
+  bill = banquet.price(contract, plain_event(second: second))
+  expect bill.total == 5600
+  expect samples.section(bill, "Rooms on 2027-06-12") == [
+    "20 booked",
+    "By 2027-04-01: 5 fewer in all, 2 released free (up to 2 allowed)",
+    "By 2027-05-01: 5 fewer in all, 2 released free (up to 2 allowed)",
+    "After 2027-05-01: 3 fewer, 0 released free",
+    "16 guaranteed, 9 used, 1 resold, 6 short",
+    "Complimentary only if the hotel counts the shortfall: 2 x 150.00",
+  ]
 }
 
 test "an upgrade's name is printed whole, and as the contract spells it" {

@@ -144,6 +144,8 @@ test "a malformed file is refused, with the place and the reason" with scenarios
     expect refusal(`1500`, `-1`) == `contract: "hall": can't be negative`
     expect refusal(`1500`, `1.005`)
       == `contract: "hall": must have at most 2 digits after the point`
+    expect refusal(`"percent": 15`, `"percent": 12.5`)
+      == `contract: "meals.deadlines[0].free.percent": must be a whole number`
     expect refusal(`06-11`, `06-12`) == `contract: "nights.*, line 14": appears twice`
     expect refusal(`04-12`, `07-12`)
       == `contract: "meals.deadlines": must be in date order, with no date repeated`
