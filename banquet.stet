@@ -11,7 +11,7 @@ import ./owed
 import ./payments { Balance, paid_cents }
 import ./reductions { ReducedBelowZero }
 import ./surcharges { FoodTab, levies }
-import ./upgrades { NotOnMenu, bills_order, free_cents, upgrade_cost }
+import ./upgrades { NotOnMenu, bills_order, quoted_cost_of_free_offers, upgrade_cost }
 
 // What a caller needs to write a contract and an event, and to read a bill.
 pub type Block = booking.Block
@@ -96,7 +96,7 @@ Refusal is Shown {
 
 pub fn price(contract: Contract, event: Event) -> Bill fails Refusal {
   spec meals = owed.billed_meals(contract, event)
-  spec is_acceptable = owed.is_sound(contract) and owed.fits(contract, event)
+  spec is_acceptable = owed.keeps_rooms_out_of_food_group(contract) and owed.fits(contract, event)
 
   claim never panics
   claim if succeeds { is_acceptable }
@@ -121,7 +121,10 @@ pub fn price(contract: Contract, event: Event) -> Bill fails Refusal {
     result.nights.sum(night => charged(night.rooms)) == owed.rooms(contract, event)
   }
 
-  claim if succeeds { credited(result) == owed.credit(contract, event) }
+  claim if succeeds {
+    complimentary_worth(result) == owed.complimentary_worth(contract, event)
+  }
+
   claim if succeeds {
     result.hall == contract.hall and result.extras == event.extras
   }
@@ -151,7 +154,7 @@ pub fn price(contract: Contract, event: Event) -> Bill fails Refusal {
   claim if succeeds {
     every offer in result.offers {
       offer.cost.units == upgrade_cost(contract.upgrades, offer.name, meals)
-        and offer.extra.units == owed.extra(contract, event, offer.name)
+        and offer.extra.units == owed.rise_from_upgrade(contract, event, offer.name)
     }
   }
 
@@ -162,7 +165,7 @@ pub fn price(contract: Contract, event: Event) -> Bill fails Refusal {
   }
 
   claim if succeeds {
-    result.free_offers_extra.units == owed.free_extra(contract, event)
+    result.free_offers_extra.units == owed.rise_from_free_upgrades(contract, event)
   }
 
   // Every payment is listed and counted, and the family never both owes and gets a refund.
@@ -204,7 +207,7 @@ spec fn is_true_reason(refusal: Refusal, contract: Contract, event: Event) -> Bo
     :night_not_reported(date) => contract.nights.has(date) and not event.nights.has(date)
     :unknown_upgrade(name) => event.upgrades.has(name) and not contract.upgrades.has(name)
     :too_large => not owed.is_countable(contract, event)
-    :surcharged_shortfall_with_rooms => not owed.is_sound(contract)
+    :surcharged_shortfall_with_rooms => not owed.keeps_rooms_out_of_food_group(contract)
   }
 }
 
@@ -251,7 +254,7 @@ internal spec fn charged(settlement: Settlement) -> Int {
     - settlement.complimentary_credit.units
 }
 
-internal spec fn credited(bill: Bill) -> Int {
+internal spec fn complimentary_worth(bill: Bill) -> Int {
   bill.nights.sum(night => night.rooms.complimentary_credit.units)
 }
 
@@ -291,13 +294,14 @@ fn work_out(contract: Contract, event: Event) -> Bill {
   total = money.add(subtotal, billed.charge())
   prove every name, _ in contract.upgrades {
     surcharges.rise_cents(tab, upgrade_cost(contract.upgrades, name, billed_meals))
-      == owed.extra(contract, event, name)
+      == owed.rise_from_upgrade(contract, event, name)
   }
 
   Balance { paid, due, refund } = payments.balance(total, event.payments)
   offers = upgrades.offers(contract.upgrades, event.upgrades, billed_meals, tab)
-  proof free_offers_cost(contract, event, offers)
-  prove surcharges.rise_cents(tab, free_cents(offers)) == owed.free_extra(contract, event)
+  proof quotes_match_the_menu(contract, event, offers)
+  prove surcharges.rise_cents(tab, quoted_cost_of_free_offers(offers))
+    == owed.rise_from_free_upgrades(contract, event)
 
   Bill {
     hall: contract.hall,
@@ -314,21 +318,21 @@ fn work_out(contract: Contract, event: Event) -> Bill {
     due,
     refund,
     offers,
-    free_offers_extra: upgrades.free_offers_extra(offers, tab),
+    free_offers_extra: upgrades.rise_from_free_offers(offers, tab),
   }
 }
 
-// The bill's free offers cost what owed.stet's do.
-internal proof fn free_offers_cost(contract: Contract, event: Event, offers: [Offer]) {
+// The free offers' quoted prices come to what the menu asks for the free upgrades.
+internal proof fn quotes_match_the_menu(contract: Contract, event: Event, offers: [Offer]) {
   require offers.map(offer => offer.name)
     == contract.upgrades.keys().filter(name => not event.upgrades.has(name))
   require every offer in offers {
     offer.cost.units
         == upgrade_cost(contract.upgrades, offer.name, owed.billed_meals(contract, event))
-      and offer.extra.units == owed.extra(contract, event, offer.name)
+      and offer.extra.units == owed.rise_from_upgrade(contract, event, offer.name)
   }
 
-  claim free_cents(offers) == owed.free_cost(contract, event)
+  claim quoted_cost_of_free_offers(offers) == owed.menu_cost_of_free_upgrades(contract, event)
 }
 
 // `resale` is what the resold rooms that count are worth at the contract's prices.

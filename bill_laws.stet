@@ -1,7 +1,7 @@
 // Rules about whole bills, most of which compare two events under one contract. They're worded as
 // the harm that must never come to a family or a venue, and not as the way a bill is worked out.
 import time { Date }
-import ./banquet { credited, free_offers_cost, price }
+import ./banquet { complimentary_worth, price, quotes_match_the_menu }
 import ./booking { Block, Contract, Event }
 import ./guarantees { Settlement, Usage }
 import ./owed
@@ -9,7 +9,7 @@ import ./reductions {
   Count, Deadline, Deadlines, Reduction, accounts_for, released_by, reported_by, reported_late,
 }
 import ./surcharges { less_carries_no_more }
-import ./upgrades { Offer, free_cents, order_cost, upgrade_cost }
+import ./upgrades { Offer, order_cost, quoted_cost_of_free_offers, upgrade_cost }
 
 // If an uneaten meal were charged again as a spending shortfall, a no-show would raise the bill.
 pub proof fn an_empty_chair_never_costs_more(contract: Contract, event: Event, attended: Count) {
@@ -71,7 +71,12 @@ pub proof fn a_resold_room_is_never_a_shortfall(
   }
 
   claim if price(contract, resold) returns bill and price(contract, slept_in) returns other {
-    forgone = if contract.minimum.counts_rooms { credited(other) - credited(bill) } else { 0 }
+    forgone = if contract.minimum.counts_rooms {
+      complimentary_worth(other) - complimentary_worth(bill)
+    } else {
+      0
+    }
+
     0 <= other.spending.shortfall.units - bill.spending.shortfall.units <= forgone
       and every i in 0..bill.nights.size {
         bill.nights[i].rooms.shortfall_charge == other.nights[i].rooms.shortfall_charge
@@ -82,26 +87,28 @@ pub proof fn a_resold_room_is_never_a_shortfall(
   // it's credited toward the minimum.
   prove every night in contract.nights.entry_list() {
     owed.night_charge(contract, resold, night.key, night.value)
-        + owed.night_credit(contract, resold, night.key, night.value)
+        + owed.night_complimentary_worth(contract, resold, night.key, night.value)
         + owed.night_resale(resold, night.key, night.value)
       == owed.night_charge(contract, slept_in, night.key, night.value)
-        + owed.night_credit(contract, slept_in, night.key, night.value)
+        + owed.night_complimentary_worth(contract, slept_in, night.key, night.value)
   }
 
   prove owed.resale(contract, slept_in) == 0
-  prove owed.credit(contract, resold) <= owed.credit(contract, slept_in)
-  prove owed.rooms(contract, resold) + owed.credit(contract, resold) + owed.resale(contract, resold)
-    == owed.rooms(contract, slept_in) + owed.credit(contract, slept_in)
+  prove owed.complimentary_worth(contract, resold) <= owed.complimentary_worth(contract, slept_in)
+  prove owed.rooms(contract, resold)
+      + owed.complimentary_worth(contract, resold)
+      + owed.resale(contract, resold)
+    == owed.rooms(contract, slept_in) + owed.complimentary_worth(contract, slept_in)
 }
 
-// The venue gets its minimum from the family, but for a credit. That's never more than the worth of
-// the block's rooms that the family didn't sleep in and someone else did.
+// The venue gets its minimum from the family, but for the resale credit. That's never more than the
+// worth of the block's rooms that the family didn't sleep in and someone else did.
 pub proof fn the_venue_gets_its_minimum(contract: Contract, event: Event) {
   claim if price(contract, event) returns bill {
-    credit = bill.spending.resale_credit.units
+    resale_credit = bill.spending.resale_credit.units
     bill.total >= bill.subtotal
-      and bill.subtotal.units + credit >= contract.minimum.amount.units
-      and credit
+      and bill.subtotal.units + resale_credit >= contract.minimum.amount.units
+      and resale_credit
         <= contract.nights.entry_list().sum(night => paid_by_others(event, night.key, night.value))
   }
 
@@ -245,9 +252,11 @@ proof fn smaller_charges_cost_no_more(contract: Contract, less: Event, more: Eve
   require owed.rooms(contract, less) <= owed.rooms(contract, more)
   require owed.resale(contract, less) >= owed.resale(contract, more)
 
-  claim if owed.is_sound(contract) { owed.total(contract, less) <= owed.total(contract, more) }
+  claim if owed.keeps_rooms_out_of_food_group(contract) {
+    owed.total(contract, less) <= owed.total(contract, more)
+  }
 
-  if not owed.is_sound(contract) { return }
+  if not owed.keeps_rooms_out_of_food_group(contract) { return }
   terms = contract.surcharges
   less_carries_no_more(
     terms.rooms,
@@ -295,7 +304,7 @@ pub proof fn free_offers_add_only_what_was_warned_of(
   }
 
   if price(contract, before) returns bill {
-    free_offers_cost(contract, before, bill.offers)
+    quotes_match_the_menu(contract, before, bill.offers)
     ordering_adds_to_the_food(contract, before, after, bill.offers)
   }
 }
@@ -316,11 +325,12 @@ proof fn ordering_adds_to_the_food(
   }
 
   claim if is_permutation(after.upgrades.keys(), before.upgrades.keys() + free) {
-    owed.total(contract, after) == owed.total_with(contract, before, free_cents(offers))
+    owed.total(contract, after)
+      == owed.total_with(contract, before, quoted_cost_of_free_offers(offers))
   }
 
   if not is_permutation(after.upgrades.keys(), before.upgrades.keys() + free) { return }
-  prove order_cost(contract.upgrades, free, meals) == free_cents(offers)
+  prove order_cost(contract.upgrades, free, meals) == quoted_cost_of_free_offers(offers)
   prove order_cost(contract.upgrades, after.upgrades.keys(), meals)
     == order_cost(contract.upgrades, before.upgrades.keys(), meals)
       + order_cost(contract.upgrades, free, meals)

@@ -126,7 +126,7 @@ test "an empty room on a night that's priced at 0 is still a shortfall, but earn
   expect complimentary_lines(bill) == ["Complimentary rooms on 2027-06-12 2 x 150.00 -300.00"]
 }
 
-test "a credit of zero has no sign" {
+test "a complimentary room that's worth nothing has no minus sign" {
   bill = price(with_first_night(Block { booked: 10, price: 0 }), plain_event())
   expect complimentary_lines(bill)[0] == "Complimentary rooms on 2027-06-11 1 x 0.00 0.00"
   expect bill.total == 5700

@@ -1,6 +1,6 @@
 // Rules about complimentary rooms. They're worded from what a family sees on its bill, and use none
 // of the formulas that count them.
-import ./banquet { credited, price }
+import ./banquet { complimentary_worth, price }
 import ./booking { Contract, Event }
 import ./guarantees { OneIn, Settlement }
 import ./owed
@@ -49,8 +49,8 @@ pub proof fn a_complimentary_room_is_not_money_spent(contract: Contract, event: 
   spec plain = Contract { ..contract, complimentary_one_in: none }
 
   claim if price(contract, event) returns bill and price(plain, event) returns other {
-    uncounted = if contract.minimum.counts_rooms { credited(bill) } else { 0 }
-    bill.surcharges.rooms.sum.units == other.surcharges.rooms.sum.units - credited(bill)
+    uncounted = if contract.minimum.counts_rooms { complimentary_worth(bill) } else { 0 }
+    bill.surcharges.rooms.sum.units == other.surcharges.rooms.sum.units - complimentary_worth(bill)
       and bill.surcharges.hall == other.surcharges.hall
       and bill.surcharges.food == other.surcharges.food
       and bill.spending.counted.units == other.spending.counted.units - uncounted
@@ -59,11 +59,12 @@ pub proof fn a_complimentary_room_is_not_money_spent(contract: Contract, event: 
 
   prove every night in contract.nights.entry_list() {
     owed.night_charge(contract, event, night.key, night.value)
-        + owed.night_credit(contract, event, night.key, night.value)
+        + owed.night_complimentary_worth(contract, event, night.key, night.value)
       == owed.night_charge(plain, event, night.key, night.value)
   }
 
-  prove owed.rooms(contract, event) + owed.credit(contract, event) == owed.rooms(plain, event)
+  prove owed.rooms(contract, event) + owed.complimentary_worth(contract, event)
+    == owed.rooms(plain, event)
   less_carries_no_more(
     contract.surcharges.rooms,
     contract.surcharges.service_is_taxed,

@@ -234,17 +234,17 @@ fn Party.minimum(self) -> Int {
 }
 
 // What the party's total would rise by if it also ordered the treat at `i`.
-fn model_extra(party: Party, i: Int) -> Int {
+fn model_rise(party: Party, i: Int) -> Int {
   var upgraded = copy party
   upgraded.treats[i].is_ordered = true
   model_total(upgraded, party.minimum()) - model_total(party, party.minimum())
 }
 
 // What it would rise by if the party ordered every treat that adds nothing.
-fn model_free_extra(party: Party) -> Int {
+fn model_rise_from_free(party: Party) -> Int {
   var upgraded = copy party
   for i, edit treat in upgraded.treats {
-    if model_extra(party, i) == 0 { treat.is_ordered = true }
+    if model_rise(party, i) == 0 { treat.is_ordered = true }
   }
 
   model_total(upgraded, party.minimum()) - model_total(party, party.minimum())
@@ -380,10 +380,13 @@ fn model_account(title: Str, line: Line, calendar: Calendar, resold: Int) -> Lis
 fn model_minimum(party: Party) -> List<Text> {
   if party.minimum() == 0 { return [] }
   resale = party.stays.sum(stay => model_resale(stay))
-  credit = if party.counts_rooms { resale } else { 0 }
+  resale_credit = if party.counts_rooms { resale } else { 0 }
   var lines: List<Text> = ["", "Spending", "Minimum {dollars(party.minimum())}"]
-  lines.push("Charges that count {dollars(model_counted(party) - credit)}")
-  if credit != 0 { lines.push("Credit for resold rooms {dollars(credit)}") }
+  lines.push("Charges that count {dollars(model_counted(party) - resale_credit)}")
+  if resale_credit != 0 {
+    lines.push("Credit for resold rooms {dollars(resale_credit)}")
+  }
+
   lines.push("Shortfall {dollars(max(party.minimum() - model_counted(party), 0))}")
   lines
 }
@@ -393,12 +396,12 @@ fn model_offers(party: Party) -> List<Text> {
   var lines: List<Text> = ["", "Upgrades, each by itself", "Price Adds to the bill"]
   for i, treat in party.treats {
     if treat.is_ordered { continue }
-    extra = model_extra(party, i)
-    added: Text = if extra == 0 { "nothing" } else { dollars(extra) }
+    rise = model_rise(party, i)
+    added: Text = if rise == 0 { "nothing" } else { dollars(rise) }
     lines.push("{i} {dollars(model_cost(party, treat))} {added}")
   }
 
-  together = model_free_extra(party)
+  together = model_rise_from_free(party)
   if together != 0 {
     lines.push("Together, those that add nothing would add {dollars(together)}")
   }
@@ -510,11 +513,11 @@ test "the total and the offers agree with the model" (party: Party) {
 
   var expected = List<(Text, Int)>()
   for i, treat in party.treats {
-    if not treat.is_ordered { expected.push(("{i}", model_extra(party, i))) }
+    if not treat.is_ordered { expected.push(("{i}", model_rise(party, i))) }
   }
 
   expect bill.offers.map(offer => (offer.name, offer.extra.units)) == expected
-  expect bill.free_offers_extra.units == model_free_extra(party)
+  expect bill.free_offers_extra.units == model_rise_from_free(party)
 }
 
 // The other tests have their nights after every deadline and reduction. Here they're among them.

@@ -3,8 +3,8 @@ import ./banquet { Bill, price }
 import ./booking { Contract, Event, Minimum }
 import ./money { Money }
 import ./samples {
-  april, empty_contract, extras_of, fewer_on, free_by, largest, march, may, minimum_contract,
-  minimum_event, ordering, plain_contract, plain_event, printed, section, surcharged_contract,
+  april, empty_contract, fewer_on, free_by, largest, march, may, minimum_contract, minimum_event,
+  ordering, plain_contract, plain_event, printed, rises_of, section, surcharged_contract,
   surcharged_event,
 }
 import ./statement
@@ -109,7 +109,7 @@ test "the warning includes surcharges, and leaves out an upgrade that isn't free
 
   served.upgrades["prime rib"] = Upgrade.per_meal(10)
   bill = price(served, plain_event())
-  expect bill.total == 7760 and extras_of(bill) == [0, 0, 120]
+  expect bill.total == 7760 and rises_of(bill) == [0, 0, 120]
   expect upgrades_end(bill) == "Together, those that add nothing would add 336.00"
 }
 
@@ -127,7 +127,7 @@ fn only_upgrades(count: Int, cost: Money, minimum: Money, food: Rates = Rates {}
 
 test "taxes that each round to nothing may come to a cent, however large the shortfall" {
   bill = only_upgrades(2, cost: 0.04, minimum: 1000, food: Rates { tax: 10 })
-  expect extras_of(bill) == [0, 0]
+  expect rises_of(bill) == [0, 0]
   expect upgrades_end(bill) == "Together, those that add nothing would add 0.01"
 }
 

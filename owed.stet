@@ -26,7 +26,12 @@ pub spec fn night_charge(contract: Contract, event: Event, date: Date, block: Bl
   block.price.units * (billed_count(rooms, usage) - complimentary)
 }
 
-pub spec fn night_credit(contract: Contract, event: Event, date: Date, block: Block) -> Int {
+pub spec fn night_complimentary_worth(
+  contract: Contract,
+  event: Event,
+  date: Date,
+  block: Block,
+) -> Int {
   usage = event.nights.get(date) else return 0
   rooms = Guarantee { booked: block.booked, price: block.price, deadlines: contract.room_deadlines }
   block.price.units * complimentary_count(rooms, usage, contract.complimentary_one_in)
@@ -42,8 +47,9 @@ pub spec fn rooms(contract: Contract, event: Event) -> Int {
 }
 
 // What the complimentary rooms are worth, which is already off `rooms`.
-pub spec fn credit(contract: Contract, event: Event) -> Int {
-  contract.nights.entry_list().sum(night => night_credit(contract, event, night.key, night.value))
+pub spec fn complimentary_worth(contract: Contract, event: Event) -> Int {
+  contract.nights.entry_list()
+    .sum(night => night_complimentary_worth(contract, event, night.key, night.value))
 }
 
 pub spec fn resale(contract: Contract, event: Event) -> Int {
@@ -94,30 +100,30 @@ pub spec fn total_with(contract: Contract, event: Event, more_food: Int) -> Int 
 }
 
 // What ordering this upgrade as well would add to the total.
-pub spec fn extra(contract: Contract, event: Event, name: Str) -> Int {
+pub spec fn rise_from_upgrade(contract: Contract, event: Event, name: Str) -> Int {
   cost = upgrade_cost(contract.upgrades, name, billed_meals(contract, event))
   total_with(contract, event, cost) - total(contract, event)
 }
 
 // What the upgrades that weren't ordered, and that would each add nothing, cost together.
-pub spec fn free_cost(contract: Contract, event: Event) -> Int {
+pub spec fn menu_cost_of_free_upgrades(contract: Contract, event: Event) -> Int {
   opaque
 
   claim result >= 0
 
   contract.upgrades.keys().filter(name => not event.upgrades.has(name)).sum(name => {
     cost = upgrade_cost(contract.upgrades, name, billed_meals(contract, event))
-    if extra(contract, event, name) == 0 { cost } else { 0 }
+    if rise_from_upgrade(contract, event, name) == 0 { cost } else { 0 }
   })
 }
 
 // What ordering all of those as well would add to the total.
-pub spec fn free_extra(contract: Contract, event: Event) -> Int {
-  total_with(contract, event, free_cost(contract, event)) - total(contract, event)
+pub spec fn rise_from_free_upgrades(contract: Contract, event: Event) -> Int {
+  total_with(contract, event, menu_cost_of_free_upgrades(contract, event)) - total(contract, event)
 }
 
-// The shortfall may carry surcharges only where no room can change it.
-pub spec fn is_sound(contract: Contract) -> Bool {
+// The spending shortfall is surcharged as food only where no room can change it.
+pub spec fn keeps_rooms_out_of_food_group(contract: Contract) -> Bool {
   not contract.surcharges.on_spending_shortfall
     or contract.nights.size == 0
     or contract.minimum.amount.units == 0
@@ -147,10 +153,11 @@ pub spec fn is_countable(contract: Contract, event: Event) -> Bool {
   total(contract, event) + resale(contract, event) <= Int.max_value()
     and night_charges_fit(contract, event)
     and paid_cents(event.payments) <= Int.max_value()
-    and free_extra(contract, event) <= Int.max_value()
+    and rise_from_free_upgrades(contract, event) <= Int.max_value()
     and every name, _ in contract.upgrades {
       upgrade_cost(contract.upgrades, name, billed_meals(contract, event)) <= Int.max_value()
-        and (event.upgrades.has(name) or extra(contract, event, name) <= Int.max_value())
+        and (event.upgrades.has(name)
+          or rise_from_upgrade(contract, event, name) <= Int.max_value())
     }
 }
 

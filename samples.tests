@@ -35,7 +35,8 @@ pub fn section(bill: Bill, title: Str) -> List<Text> {
   below.cut_text("\n\n").0.lines().map(line => "{line.trim_prefix("  ")}")
 }
 
-pub fn extras_of(bill: Bill) -> List<Money> { bill.offers.map(offer => offer.extra) }
+// What each offer would add to the total.
+pub fn rises_of(bill: Bill) -> List<Money> { bill.offers.map(offer => offer.extra) }
 
 pub fn ordering(names: [Str], event: Event) -> Event {
   Event { ..event, upgrades: Set.of(names.map(name => "{name}")) }

@@ -37,9 +37,9 @@ fn charges(bill: Bill) -> Text {
 
 // The lines above the total. Their amounts stay numbers until `row`, so that claims can add them.
 fn lines(bill: Bill) -> List<Line> {
-  claim if is_tidy(bill.meals)
+  claim if has_no_amount_without_a_count(bill.meals)
       and bill.meals.complimentary == 0
-      and every night in bill.nights { is_tidy(night.rooms) } {
+      and every night in bill.nights { has_no_amount_without_a_count(night.rooms) } {
     sum_of(result) == sum_of_lines(bill)
   }
 
@@ -69,7 +69,7 @@ fn lines(bill: Bill) -> List<Line> {
 }
 
 fn room_lines(nights: [Night]) -> List<Line> {
-  claim if every night in nights { is_tidy(night.rooms) } {
+  claim if every night in nights { has_no_amount_without_a_count(night.rooms) } {
     sum_of(result) == nights.sum(night => charged(night.rooms))
   }
 
@@ -90,7 +90,7 @@ fn room_lines(nights: [Night]) -> List<Line> {
 }
 
 fn settlement_lines(settlement: Settlement, used_label: Str, short_label: Str) -> List<Line> {
-  claim if is_tidy(settlement) {
+  claim if has_no_amount_without_a_count(settlement) {
     sum_of(result) == settlement.used_charge.units + settlement.shortfall_charge.units
   }
 
@@ -149,8 +149,8 @@ pub proof fn the_lines_add_up(contract: Contract, event: Event) {
 
 spec fn sum_of(listed: [Line]) -> Int { listed.sum(line => line.amount.units) }
 
-// Nothing is charged for a shortfall, or credited for a complimentary room, unless there is one.
-spec fn is_tidy(settlement: Settlement) -> Bool {
+// Nothing is charged for a shortfall, or taken off for a complimentary room, unless there is one.
+spec fn has_no_amount_without_a_count(settlement: Settlement) -> Bool {
   (settlement.short > 0 or settlement.shortfall_charge == 0)
     and (settlement.complimentary > 0 or settlement.complimentary_credit == 0)
 }

@@ -4,8 +4,7 @@ import ./booking { Block, Contract, Event, Minimum }
 import ./guarantees { Usage }
 import ./money { TooLarge }
 import ./samples {
-  empty_contract, extras_of, june, largest, ordering, printed, surcharged_contract,
-  surcharged_event,
+  empty_contract, june, largest, ordering, printed, rises_of, surcharged_contract, surcharged_event,
 }
 import ./statement
 import ./upgrades { Menu, Upgrade }
@@ -89,10 +88,10 @@ test "a surcharged shortfall is in the food group, so an upgrade within it is st
   bill = price(surcharging_shortfall(), surcharged_event())
   expect printed(bill).has("Service on food 22% of 5,000.00 1,100.00")
   expect bill.surcharges.food.tax == 541.38 and bill.total == 8762.88
-  expect extras_of(bill) == [0, 159.39] and printed(bill).has("toast 600.00 nothing")
+  expect rises_of(bill) == [0, 159.39] and printed(bill).has("toast 600.00 nothing")
 
   upgraded = price(surcharging_shortfall(), ordering(["toast"], surcharged_event()))
-  expect upgraded.total == 8762.88 and extras_of(upgraded) == [956.35]
+  expect upgraded.total == 8762.88 and rises_of(upgraded) == [956.35]
 }
 
 test "the shortfall can't be surcharged while rooms count toward the minimum, whatever the rates" {
@@ -104,7 +103,7 @@ test "the shortfall can't be surcharged while rooms count toward the minimum, wh
 test "it can be if there's no night or no minimum" {
   no_night = Contract { ..surcharging_shortfall(Minimum { amount: 7000 }), nights: Map() }
   bill = price(no_night, Event { ..surcharged_event(), nights: Map() })
-  expect bill.spending.shortfall == 2000 and bill.total == 9058.40 and extras_of(bill) == [0, 0]
+  expect bill.spending.shortfall == 2000 and bill.total == 9058.40 and rises_of(bill) == [0, 0]
 
   expect price(surcharging_shortfall(Minimum { amount: 0 }), surcharged_event()).total == 7434.60
 }

@@ -101,15 +101,17 @@ pub fn offers(menu: Menu, ordered: Set<Text>, meals: Count, tab: FoodTab) -> Lis
   quoted
 }
 
-pub spec fn free_cents(quoted: [Offer]) -> Int {
+pub spec fn quoted_cost_of_free_offers(quoted: [Offer]) -> Int {
   quoted.sum(offer => if offer.extra.units == 0 { offer.cost.units } else { 0 })
 }
 
 // What the total would rise by if every free offer were ordered. They share one shortfall and one
 // rounding, so it needn't be nothing.
-pub fn free_offers_extra(quoted: [Offer], tab: FoodTab) -> Money {
-  claim fails == (rise_cents(tab, free_cents(quoted)) > Int.max_value())
-  claim if succeeds { result.units == rise_cents(tab, free_cents(quoted)) }
+pub fn rise_from_free_offers(quoted: [Offer], tab: FoodTab) -> Money {
+  claim fails == (rise_cents(tab, quoted_cost_of_free_offers(quoted)) > Int.max_value())
+  claim if succeeds {
+    result.units == rise_cents(tab, quoted_cost_of_free_offers(quoted))
+  }
 
   tab.rise(quoted.sum(offer => if offer.is_free() { i128(offer.cost.units) } else { 0 }))
 }
