@@ -2,18 +2,22 @@
 
 pub module
 
-import json { Json }
-import time { Date }
+import ./bedrooms { settle_nights, settles_nights }
+import ./bills { complimentary_worth, levies_groups, sum_of_lines, surcharged }
 import ./booking
-import ./guarantees { ResoldTooMany, settle, settles }
+import ./guarantees { ResoldTooMany, charged, settle, settles }
 import ./money { TooLarge }
 import ./owed
 import ./payments { Balance, paid_cents }
 import ./reductions { ReducedBelowZero }
-import ./surcharges { FoodTab, levies }
+import ./refusals { is_true_reason }
+import ./spending { check_minimum }
+import ./surcharges { FoodTab }
 import ./upgrades { NotOnMenu, bills_order, quoted_cost_of_free_offers, upgrade_cost }
 
 // What a caller needs to write a contract and an event, and to read a bill.
+pub type Night = bedrooms.Night
+pub type Bill = bills.Bill
 pub type Block = booking.Block
 pub type Contract = booking.Contract
 pub type Event = booking.Event
@@ -32,6 +36,8 @@ pub type Deadlines = reductions.Deadlines
 pub type Percent = reductions.Percent
 pub type Period = reductions.Period
 pub type Reduction = reductions.Reduction
+pub type Refusal = refusals.Refusal
+pub type Spending = spending.Spending
 pub type BilledSurcharges = surcharges.BilledSurcharges
 pub type Rate = surcharges.Rate
 pub type Rates = surcharges.Rates
@@ -41,58 +47,6 @@ pub type Charge = upgrades.Charge
 pub type Menu = upgrades.Menu
 pub type Offer = upgrades.Offer
 pub type Upgrade = upgrades.Upgrade
-
-pub data Bill is Json {
-  hall: Money,
-  meals: Settlement,
-  upgrades: List<Charge>,
-  extras: Money,
-  nights: List<Night>,  // in the contract's order
-  spending: Spending,
-  subtotal: Money,  // before surcharges
-  surcharges: BilledSurcharges,
-  total: Money,
-  payments: List<Payment>,  // by date, with ties in the event's order
-  paid: Money,
-  due: Money,
-  refund: Money,
-  offers: List<Offer>,           // each upgrade that wasn't ordered
-  free_offers_extra: Money = 0,  // what the total would rise by if every free offer were ordered
-}
-
-pub data Night { date: Date, rooms: Settlement }
-
-// `counted` is all that counts toward the minimum, including `resale_credit`.
-pub data Spending { minimum: Money, counted: Money, resale_credit: Money, shortfall: Money }
-  where resale_credit <= counted
-
-pub type Refusal =
-  | too_many_guests_dropped
-  | too_many_rooms_dropped(Date)
-  | reduction_after_night(Date)
-  | too_many_resold(Date)
-  | night_not_booked(Date)
-  | night_not_reported(Date)
-  | unknown_upgrade(Text)
-  | too_large
-  | surcharged_shortfall_with_rooms
-
-Refusal is Shown {
-  fn text(self) -> Text {
-    match self {
-      :too_many_guests_dropped => "the reductions drop more guests than were booked"
-      :too_many_rooms_dropped(date) => "the reductions drop more rooms than were booked on {date}"
-      :reduction_after_night(date) => "a reduction is dated after the night of {date}"
-      :too_many_resold(date) => "more rooms were resold than were booked on {date}"
-      :night_not_booked(date) => "the contract has no rooms on {date}"
-      :night_not_reported(date) => "the event doesn't say how many rooms were used on {date}"
-      :unknown_upgrade(name) => "the contract has no upgrade named \"{name}\""
-      :too_large => "an amount is too large to work out exactly"
-      :surcharged_shortfall_with_rooms =>
-        "the spending shortfall can't carry surcharges while rooms count toward the minimum"
-    }
-  }
-}
 
 pub fn price(contract: Contract, event: Event) -> Bill fails Refusal {
   spec meals = owed.billed_meals(contract, event)
@@ -190,74 +144,6 @@ pub fn price(contract: Contract, event: Event) -> Bill fails Refusal {
   work_out(contract, event) catch TooLarge(_) { fail Refusal.too_large }
 }
 
-// A refusal names something that's really wrong, so that the family knows what to mend.
-spec fn is_true_reason(refusal: Refusal, contract: Contract, event: Event) -> Bool {
-  match refusal {
-    :too_many_guests_dropped =>
-      event.guest_reductions.sum(reduction => reduction.fewer) > contract.meals.booked
-    :too_many_rooms_dropped(date) => contract.nights.get(date) is some(block)
-      and event.nights.get(date) is some(usage)
-      and usage.reductions.sum(reduction => reduction.fewer) > block.booked
-    :reduction_after_night(date) => event.nights.get(date) is some(usage)
-      and any reduction in usage.reductions { reduction.date > date }
-    :too_many_resold(date) => contract.nights.get(date) is some(block)
-      and event.nights.get(date) is some(usage)
-      and usage.resold > block.booked
-    :night_not_booked(date) => event.nights.has(date) and not contract.nights.has(date)
-    :night_not_reported(date) => contract.nights.has(date) and not event.nights.has(date)
-    :unknown_upgrade(name) => event.upgrades.has(name) and not contract.upgrades.has(name)
-    :too_large => not owed.is_countable(contract, event)
-    :surcharged_shortfall_with_rooms => not owed.keeps_rooms_out_of_food_group(contract)
-  }
-}
-
-internal spec fn sum_of_lines(bill: Bill) -> Int {
-  food = charged(bill.meals) + bill.upgrades.sum(charge => charge.cost.units) + bill.extras.units
-  rooms = bill.nights.sum(night => charged(night.rooms))
-  bill.hall.units + food + rooms + bill.spending.shortfall.units + surcharged(bill.surcharges)
-}
-
-internal spec fn surcharged(billed: BilledSurcharges) -> Int {
-  billed.hall.service.units
-    + billed.hall.tax.units
-    + billed.food.service.units
-    + billed.food.tax.units
-    + billed.rooms.service.units
-    + billed.rooms.tax.units
-}
-
-spec fn levies_groups(billed: BilledSurcharges, contract: Contract, event: Event) -> Bool {
-  terms = contract.surcharges
-  food = owed.food_group(contract, event, more_food: 0)
-  levies(billed.hall, terms.hall, terms.service_is_taxed, contract.hall.units)
-    and levies(billed.food, terms.food, terms.service_is_taxed, food)
-    and levies(billed.rooms, terms.rooms, terms.service_is_taxed, owed.rooms(contract, event))
-}
-
-spec fn settles_nights(nights: [Night], contract: Contract, event: Event) -> Bool {
-  blocks = contract.nights.entry_list()
-  nights.size == blocks.size and every i in 0..nights.size {
-    nights[i].date == blocks[i].key
-      and event.nights.get(blocks[i].key) is some(usage)
-      and settles(
-        nights[i].rooms,
-        contract.room_guarantee(blocks[i].value),
-        usage,
-        contract.complimentary_one_in,
-      )
-  }
-}
-
-internal spec fn charged(settlement: Settlement) -> Int {
-  settlement.used_charge.units
-    + settlement.shortfall_charge.units
-    - settlement.complimentary_credit.units
-}
-
-internal spec fn complimentary_worth(bill: Bill) -> Int {
-  bill.nights.sum(night => night.rooms.complimentary_credit.units)
-}
-
 fn work_out(contract: Contract, event: Event) -> Bill {
   claim if fails TooLarge(_) { not owed.is_countable(contract, event) }
   claim if fails Refusal(refusal) {
@@ -333,92 +219,4 @@ internal proof fn quotes_match_the_menu(contract: Contract, event: Event, offers
   }
 
   claim quoted_cost_of_free_offers(offers) == owed.menu_cost_of_free_upgrades(contract, event)
-}
-
-// `resale` is what the resold rooms that count are worth at the contract's prices.
-data Bedrooms { nights: List<Night>, charge: Money, resale: Money }
-
-fn settle_nights(contract: Contract, event: Event) -> Bedrooms {
-  spec is_countable = owed.rooms(contract, event) + owed.resale(contract, event) <= Int.max_value()
-    and owed.night_charges_fit(contract, event)
-
-  claim if succeeds { owed.nights_fit(contract, event) }
-  claim if owed.nights_fit(contract, event) and is_countable { succeeds }
-  claim if fails TooLarge(_) { not is_countable }
-  claim if fails Refusal(refusal) {
-    refusal is not :too_large and is_true_reason(refusal, contract, event)
-  }
-
-  claim if succeeds { settles_nights(result.nights, contract, event) }
-  claim if succeeds { result.charge.units == owed.rooms(contract, event) }
-  claim if succeeds { result.resale.units == owed.resale(contract, event) }
-  claim if succeeds {
-    result.charge.units == result.nights.sum(night => charged(night.rooms))
-  }
-
-  for date, _ in event.nights {
-    if not contract.nights.has(date) { fail Refusal.night_not_booked(date) }
-  }
-
-  var nights = List<Night>(), charge: Money = 0, resale: Money = 0
-  for at, night in contract.nights.entry_list() {
-    // These say what holds of the nights so far, without which the proof is slow and easily lost.
-    invariant charge.units == contract.nights.entry_list()[..at]
-      .sum(done => owed.night_charge(contract, event, done.key, done.value))
-    invariant resale.units == contract.nights.entry_list()[..at]
-      .sum(done => owed.night_resale(event, done.key, done.value))
-    invariant every done in contract.nights.entry_list()[..at] {
-      owed.night_fits(contract, event, done.key, done.value)
-    }
-
-    date = night.key
-    prove contract.nights.get(date) == night.value  // A refusal is judged by its date alone.
-
-    // If this night overflows, then so would the whole.
-    prove charge.units + owed.night_charge(contract, event, date, night.value)
-      <= owed.rooms(contract, event)
-    prove resale.units + owed.night_resale(event, date, night.value) <= owed.resale(contract, event)
-
-    // Taking a missing night as empty would charge for the whole block.
-    usage = event.nights.get(date) else fail Refusal.night_not_reported(date)
-
-    // The deadlines serve every night, so a late one could otherwise free a room that stood empty.
-    if usage.reductions.any(reduction => reduction.date > date) {
-      fail Refusal.reduction_after_night(date)
-    }
-
-    guarantee = contract.room_guarantee(night.value)
-    rooms = settle(guarantee, usage, contract.complimentary_one_in) catch e {
-      match e {
-        ReducedBelowZero(_) => fail Refusal.too_many_rooms_dropped(date)
-        ResoldTooMany(_) => fail Refusal.too_many_resold(date)
-        TooLarge(large) => fail large
-      }
-    }
-
-    prove rooms.price.units * (rooms.used + rooms.short - rooms.complimentary)
-      == owed.night_charge(contract, event, date, night.value)
-    charge = money.add(charge, rooms.charge())
-    resale = money.add(resale, money.times(rooms.price, rooms.resold_counted()))
-    nights.push(Night { date, rooms })
-  }
-
-  Bedrooms { nights, charge, resale }
-}
-
-fn check_minimum(minimum: Minimum, hall: Money, food: Money, bedrooms: Bedrooms) -> Spending {
-  var counted = food, resale_credit: Money = 0
-  if minimum.counts_hall { counted = money.add(counted, hall) }
-  if minimum.counts_rooms {
-    // Without this credit, a resold room would come back as a spending shortfall.
-    resale_credit = bedrooms.resale
-    counted = money.add(money.add(counted, bedrooms.charge), resale_credit)
-  }
-
-  Spending {
-    minimum: minimum.amount,
-    counted,
-    resale_credit,
-    shortfall: money.gap(counted, minimum.amount),
-  }
 }

@@ -1,7 +1,7 @@
 // How a night's resold rooms and dated reductions reach the bill.
-import time { Date }
-import ./banquet { Bill, price }
-import ./booking { Block, Contract, Event, Minimum }
+import ./banquet { price }
+import ./bills { Bill }
+import ./booking { Block, Minimum }
 import ./guarantees { Guarantee, Usage }
 import ./reductions { Reduction }
 import ./samples {

@@ -1,7 +1,8 @@
 // Rules about whole bills, most of which compare two events under one contract. They're worded as
 // the harm that must never come to a family or a venue, and not as the way a bill is worked out.
 import time { Date }
-import ./banquet { complimentary_worth, price, quotes_match_the_menu }
+import ./banquet { price, quotes_match_the_menu }
+import ./bills { complimentary_worth }
 import ./booking { Block, Contract, Event }
 import ./guarantees { Settlement, Usage }
 import ./owed

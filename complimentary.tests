@@ -1,5 +1,6 @@
 // Which rooms are complimentary, what they take off the bill, and when it warns of them.
-import ./banquet { Bill, price }
+import ./banquet { price }
+import ./bills { Bill }
 import ./booking { Block, Contract, Minimum }
 import ./guarantees { Guarantee, OneIn, Usage, settle }
 import ./money { Amount }

@@ -1,6 +1,7 @@
 // Rules about complimentary rooms. They're worded from what a family sees on its bill, and use none
 // of the formulas that count them.
-import ./banquet { complimentary_worth, price }
+import ./banquet { price }
+import ./bills { complimentary_worth }
 import ./booking { Contract, Event }
 import ./guarantees { OneIn, Settlement }
 import ./owed

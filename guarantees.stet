@@ -152,3 +152,9 @@ internal fn Settlement.resold_counted(self) -> Count { min(@resold, max(@booked 
 internal fn Settlement.charge(self) -> Money {
   money.times(@price, @used + @short - @complimentary)
 }
+
+pub spec fn charged(settlement: Settlement) -> Int {
+  settlement.used_charge.units
+    + settlement.shortfall_charge.units
+    - settlement.complimentary_credit.units
+}

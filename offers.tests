@@ -1,5 +1,6 @@
 // What the upgrades that weren't ordered would add, by themselves and together.
-import ./banquet { Bill, price }
+import ./banquet { price }
+import ./bills { Bill }
 import ./booking { Contract, Event, Minimum }
 import ./money { Money }
 import ./samples {

@@ -1,5 +1,6 @@
 // How payments are set against the total, and listed on the bill.
-import ./banquet { Bill, price }
+import ./banquet { price }
+import ./bills { Bill }
 import ./booking { Event }
 import ./samples {
   date_of, june, largest, may, plain_contract, plain_event, printed, surcharged_contract,

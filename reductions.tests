@@ -1,5 +1,6 @@
 // Which reductions are free, and how the bill shows those that came too late.
-import ./banquet { Bill, price }
+import ./banquet { price }
+import ./bills { Bill }
 import ./booking { Contract, Event }
 import ./guarantees { Usage }
 import ./samples {

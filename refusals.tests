@@ -1,7 +1,6 @@
 // Which reason is given when a contract and an event can't be priced.
-import time { Date }
 import ./banquet { price }
-import ./booking { Contract, Event, Minimum }
+import ./booking { Minimum }
 import ./guarantees { Usage }
 import ./samples {
   april, fewer_on, june, march, minimum_contract, minimum_event, ordering, plain_contract,

@@ -1,6 +1,6 @@
 // The helpers and the sample parties that several files of tests share.
 import time { Date }
-import ./banquet { Bill }
+import ./bills { Bill }
 import ./booking { Block, Contract, Event, Minimum }
 import ./guarantees { Guarantee, Usage }
 import ./money { Amount, Money }

@@ -1,6 +1,6 @@
 // What counts toward the spending minimum.
-import ./banquet { Spending, price }
-import ./booking { Contract, Event, Minimum }
+import ./banquet { price }
+import ./booking { Contract, Event }
 import ./guarantees { Usage }
 import ./samples { fewer_on, march, minimum_contract, minimum_event }
 

@@ -3,10 +3,13 @@
 pub module
 
 import unicode
-import ./banquet { Bill, Night, Spending, charged, sum_of_lines, surcharged }
+import ./banquet
+import ./bedrooms { Night }
+import ./bills { Bill, sum_of_lines, surcharged }
 import ./booking { Contract, Event }
-import ./guarantees { Settlement }
+import ./guarantees { Settlement, charged }
 import ./money { Amount, Money }
+import ./spending { Spending }
 import ./surcharges { BilledSurcharges, Rate, Surcharge }
 import ./upgrades { Offer }
 

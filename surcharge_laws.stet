@@ -1,9 +1,11 @@
 // Rules about surcharges and payments. They're worded from what a family sees on its bill, and use
 // none of the formulas that work a surcharge out.
 import time { Date }
-import ./banquet { charged, price, surcharged }
+import ./banquet { price }
 import ./bill_laws { differ_only_in_rooms, paid_by_others }
+import ./bills { surcharged }
 import ./booking { Block, Contract, Event }
+import ./guarantees { charged }
 import ./money { Money }
 import ./owed
 import ./surcharges { Rate, Rates, Surcharge }

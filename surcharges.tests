@@ -1,5 +1,6 @@
 // How service and tax are rounded, and what they're charged on.
-import ./banquet { Bill, price }
+import ./banquet { price }
+import ./bills { Bill }
 import ./booking { Block, Contract, Event, Minimum }
 import ./guarantees { Usage }
 import ./money { TooLarge }
