@@ -5,7 +5,8 @@ pub module
 import ./bedrooms { settle_nights, settles_nights }
 import ./bills { complimentary_worth, levies_groups, sum_of_lines, surcharged }
 import ./booking
-import ./guarantees { ResoldTooMany, charged, settle, settles }
+import ./complimentary
+import ./guarantees { charged, has_nothing_complimentary, settle, settles }
 import ./money { TooLarge }
 import ./owed
 import ./payments { Balance, paid_cents }
@@ -22,8 +23,8 @@ pub type Block = booking.Block
 pub type Contract = booking.Contract
 pub type Event = booking.Event
 pub type Minimum = booking.Minimum
+pub type OneIn = complimentary.OneIn
 pub type Guarantee = guarantees.Guarantee
-pub type OneIn = guarantees.OneIn
 pub type Settlement = guarantees.Settlement
 pub type Usage = guarantees.Usage
 pub type Amount = money.Amount
@@ -90,7 +91,8 @@ pub fn price(contract: Contract, event: Event) -> Bill fails Refusal {
   }
 
   claim if succeeds {
-    settles(result.meals, contract.meals, event.meal_usage(), one_in: none)
+    settles(result.meals, contract.meals, event.meal_usage())
+      and has_nothing_complimentary(result.meals)
   }
 
   claim if succeeds { settles_nights(result.nights, contract, event) }
@@ -150,12 +152,8 @@ fn work_out(contract: Contract, event: Event) -> Bill {
     is_true_reason(refusal, contract, event) and not owed.fits(contract, event)
   }
 
-  meals = settle(contract.meals, event.meal_usage()) catch e {
-    match e {
-      ReducedBelowZero(_) => fail Refusal.too_many_guests_dropped
-      ResoldTooMany(_) => panic("meals are never resold")
-      TooLarge(large) => fail large
-    }
+  meals = settle(contract.meals, event.meal_usage()) catch ReducedBelowZero(_) {
+    fail Refusal.too_many_guests_dropped
   }
 
   billed_meals = meals.used + meals.short

@@ -1,7 +1,8 @@
 // Settles the block of bedrooms, a night at a time.
 import time { Date }
 import ./booking { Contract, Event }
-import ./guarantees { ResoldTooMany, Settlement, charged, settle, settles }
+import ./complimentary { awards }
+import ./guarantees { Settlement, charged, settle, settles }
 import ./money { Money, TooLarge }
 import ./owed
 import ./reductions { ReducedBelowZero }
@@ -17,7 +18,8 @@ pub spec fn settles_nights(nights: [Night], contract: Contract, event: Event) ->
   nights.size == blocks.size and every i in 0..nights.size {
     nights[i].date == blocks[i].key
       and event.nights.get(blocks[i].key) is some(usage)
-      and settles(
+      and settles(nights[i].rooms, contract.room_guarantee(blocks[i].value), usage)
+      and awards(
         nights[i].rooms,
         contract.room_guarantee(blocks[i].value),
         usage,
@@ -75,15 +77,12 @@ pub fn settle_nights(contract: Contract, event: Event) -> Bedrooms {
       fail Refusal.reduction_after_night(date)
     }
 
-    guarantee = contract.room_guarantee(night.value)
-    rooms = settle(guarantee, usage, contract.complimentary_one_in) catch e {
-      match e {
-        ReducedBelowZero(_) => fail Refusal.too_many_rooms_dropped(date)
-        ResoldTooMany(_) => fail Refusal.too_many_resold(date)
-        TooLarge(large) => fail large
-      }
+    if usage.resold > night.value.booked { fail Refusal.too_many_resold(date) }
+    var rooms = settle(contract.room_guarantee(night.value), usage) catch ReducedBelowZero(_) {
+      fail Refusal.too_many_rooms_dropped(date)
     }
 
+    complimentary.award(edit rooms, contract.complimentary_one_in)
     prove rooms.price.units * (rooms.used + rooms.short - rooms.complimentary)
       == owed.night_charge(contract, event, date, night.value)
     charge = money.add(charge, rooms.charge())

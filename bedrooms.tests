@@ -61,6 +61,11 @@ test "a family that takes more than its block gets no credit, and isn't refused"
   expect prints(bill, "10 guaranteed, 12 used, 2 resold (0 counted), 0 short")
 }
 
+test "the whole block may be resold, but no more" {
+  expect price(one_night(), stay([Usage { used: 0, resold: 10 }])).nights[0].rooms.short == 0
+  expect price(one_night(), stay([Usage { used: 0, resold: 11 }])) fails :too_many_resold(_)
+}
+
 test "released rooms are among those that count as resold" {
   contract = Contract { ..one_night(), room_deadlines: [free_by(may(12), :count(4))] }
   bill = price(contract, stay([Usage { reductions: [fewer_on(may(1), 4)], used: 5, resold: 5 }]))

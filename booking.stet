@@ -1,7 +1,8 @@
 // What a bill is worked out from: the contract, and what then happened.
 import json { Json }
 import time { Date }
-import ./guarantees { Guarantee, OneIn, Usage }
+import ./complimentary { OneIn }
+import ./guarantees { Guarantee, Usage }
 import ./money { Money }
 import ./payments { Payment }
 import ./reductions { Count, Deadlines, Reduction }

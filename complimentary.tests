@@ -2,7 +2,7 @@
 import ./banquet { price }
 import ./bills { Bill }
 import ./booking { Block, Contract, Minimum }
-import ./guarantees { Guarantee, OneIn, Usage, settle }
+import ./guarantees { settle }
 import ./money { Amount }
 import ./reductions { Deadline }
 import ./samples {
@@ -28,28 +28,31 @@ fn complimentary_lines(bill: Bill) -> List<Text> {
   printed(bill).filter(line => line.starts_with("Complimentary"))
 }
 
+fn awarded(guarantee: Guarantee, usage: Usage, one_in: OneIn?) -> Settlement {
+  var rooms = settle(guarantee, usage)
+  award(edit rooms, one_in)
+  rooms
+}
+
 test "each full ten rooms earn a complimentary one, which changes neither charge" {
-  settled = settle(twenty_rooms(), Usage { used: 29 }, one_in: 10)
+  settled = awarded(twenty_rooms(), Usage { used: 29 }, one_in: 10)
   expect settled.complimentary == 2 and settled.complimentary_credit == 300
   expect settled.used_charge == 4350 and settled.short == 0 and settled.charge() == 4050
-  expect settle(twenty_rooms(), Usage { used: 29 }).complimentary == 0
+  expect awarded(twenty_rooms(), Usage { used: 29 }, one_in: none).complimentary == 0
 }
 
 test "a room shortfall earns too, but a released or a resold room doesn't" {
-  settled = settle(twenty_rooms(), Usage { used: 19 }, one_in: 10)
+  settled = awarded(twenty_rooms(), Usage { used: 19 }, one_in: 10)
   expect settled.complimentary == 2 and settled.shortfall_charge == 150 and settled.charge() == 2700
 
   released = Usage { reductions: [fewer_on(march(1), 1)], used: 19 }
-  expect settle(
-    twenty_rooms(),
-    each(released, Usage { used: 19, resold: 1 }),
-    one_in: 10,
-  ).complimentary == 1
+  resold = Usage { used: 19, resold: 1 }
+  expect awarded(twenty_rooms(), each(released, resold), one_in: 10).complimentary == 1
 }
 
 test "a shortfall that costs nothing earns nothing" {
   free_block = Guarantee { ..twenty_rooms(), price: 0 }
-  expect settle(free_block, Usage { used: 19 }, one_in: 10).complimentary == 1
+  expect awarded(free_block, Usage { used: 19 }, one_in: 10).complimentary == 1
 }
 
 test "one room in ten comes off the bill, on a line of its own" {

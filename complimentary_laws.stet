@@ -3,7 +3,8 @@
 import ./banquet { price }
 import ./bills { complimentary_worth }
 import ./booking { Contract, Event }
-import ./guarantees { OneIn, Settlement }
+import ./complimentary { OneIn }
+import ./guarantees { Settlement }
 import ./owed
 import ./surcharges { less_carries_no_more }
 

@@ -12,14 +12,10 @@ test "an allowance doesn't cover no-shows that nobody reported" {
 }
 
 test "resold rooms come off the shortfall, and never earn a refund" {
-  expect settle(twenty_rooms(), Usage {
-    reductions: [fewer_on(march(1), 8)],
-    used: 11,
-    resold: 3,
-  }).short == 1
+  usage = Usage { reductions: [fewer_on(march(1), 8)], used: 11, resold: 3 }
+  expect settle(twenty_rooms(), usage).short == 1
 
-  all_resold =
-    settle(twenty_rooms(), Usage { reductions: [fewer_on(march(1), 8)], used: 11, resold: 9 })
+  all_resold = settle(twenty_rooms(), Usage { ..usage, resold: 9 })
   expect all_resold.shortfall_charge == 0 and all_resold.used_charge == 1650
 }
 
@@ -29,12 +25,7 @@ test "use beyond the guarantee is charged at the same price" {
 }
 
 test "impossible numbers are refused" {
-  expect settle(twenty_rooms(), Usage { used: 0, resold: 20 }).short == 0
-  expect settle(twenty_rooms(), Usage { used: 0, resold: 21 }) fails ResoldTooMany {}
-  expect settle(twenty_rooms(), Usage {
-    reductions: [fewer_on(march(1), 21)],
-    used: 0,
-  }) fails ReducedBelowZero {}
-
+  too_few = Usage { reductions: [fewer_on(march(1), 21)], used: 0 }
+  expect settle(twenty_rooms(), too_few) fails ReducedBelowZero {}
   expect settle(twenty_rooms(), Usage { used: Int.max_value() }) fails money.TooLarge {}
 }

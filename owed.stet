@@ -1,9 +1,8 @@
 // What the family owes, in cents, as formulas for the claims. None of this is built.
 import time { Date }
 import ./booking { Block, Contract, Event }
-import ./guarantees {
-  Guarantee, Usage, billed_count, charges_fit, complimentary_count, is_possible,
-}
+import ./complimentary { complimentary_count }
+import ./guarantees { Guarantee, Usage, billed_count, charges_fit, is_possible }
 import ./payments { paid_cents }
 import ./surcharges { surcharge_on }
 import ./upgrades { order_cost, upgrade_cost }

@@ -40,6 +40,8 @@ fn charges(bill: Bill) -> Text {
 
 // The lines above the total. Their amounts stay numbers until `row`, so that claims can add them.
 fn lines(bill: Bill) -> List<Line> {
+  // A caller can build any Bill. One from `price` meets these conditions, as `the_lines_add_up`
+  // shows. Only rooms are ever complimentary, so there's no line for a meal that is.
   claim if has_no_amount_without_a_count(bill.meals)
       and bill.meals.complimentary == 0
       and every night in bill.nights { has_no_amount_without_a_count(night.rooms) } {
