@@ -9,6 +9,7 @@ import ./bills { Bill, sum_of_lines, surcharged }
 import ./booking { Contract, Event }
 import ./guarantees { Settlement, charged }
 import ./money { Amount, Money }
+import ./reductions { Period }
 import ./spending { Spending }
 import ./surcharges { BilledSurcharges, Rate, Surcharge }
 import ./upgrades { Offer }
@@ -20,19 +21,22 @@ data Line { label: Text, detail: Text = "", amount: Amount }
 fn Line.row(self) -> Row { [@label, @detail, shown(@amount)] }
 
 pub fn render(bill: Bill) -> Text {
-  var sections: List<Text> = [charges(bill)]
-  if not bill.payments.is_empty() { sections.push(payments(bill)) }
-  sections.push(guarantee("Meals", bill.meals))
+  var sections: List<Text> = [charges_section(bill)]
+  if not bill.payments.is_empty() { sections.push(payments_section(bill)) }
+  sections.push(guarantee_section("Meals", bill.meals))
   for night in bill.nights {
-    sections.push(guarantee("Rooms on {night.date}", night.rooms))
+    sections.push(guarantee_section("Rooms on {night.date}", night.rooms))
   }
 
-  if bill.spending.minimum > 0 { sections.push(minimum(bill.spending)) }
-  if not bill.offers.is_empty() { sections.push(offers(bill.offers, bill.free_offers_extra)) }
+  if bill.spending.minimum > 0 { sections.push(spending_section(bill.spending)) }
+  if not bill.offers.is_empty() {
+    sections.push(offers_section(bill.offers, bill.free_offers_extra))
+  }
+
   sections.join("\n")
 }
 
-fn charges(bill: Bill) -> Text {
+fn charges_section(bill: Bill) -> Text {
   total = Line { label: "Total", amount: bill.total }
   rows = (lines(bill) + [total]).map(line => line.row())
   section("Bill", unicode.format_table(rows, [:left, :right, :right]))
@@ -160,7 +164,7 @@ spec fn has_no_amount_without_a_count(settlement: Settlement) -> Bool {
     and (settlement.complimentary > 0 or settlement.complimentary_credit == 0)
 }
 
-fn payments(bill: Bill) -> Text {
+fn payments_section(bill: Bill) -> Text {
   var listed =
     bill.payments.map(payment => Line { label: "{payment.date}", amount: payment.amount })
   listed += [Line { label: "Paid", amount: bill.paid }, closing_line(bill)]
@@ -190,41 +194,51 @@ pub proof fn the_closing_line_settles_up(contract: Contract, event: Event) {
 }
 
 // Shows how the booking came down to the shortfall, a deadline at a time, and what that earned.
-fn guarantee(title: Str, settlement: Settlement) -> Text {
+fn guarantee_section(title: Str, settlement: Settlement) -> Text {
   var body = "{settlement.booked} booked\n", earlier = 0
   for period in settlement.periods {
-    body.add("By {period.deadline}: {period.reported} fewer in all, ")
-    body.add("{period.released - earlier} released free (up to {period.allowance} allowed)\n")
+    body.add(deadline_line(period, freed: period.released - earlier))
     earlier = period.released
   }
 
-  if settlement.late > 0 {
-    when: Text = if settlement.periods.last() is some(last) {
-      "After {last.deadline}"
-    } else {
-      "No deadline"
-    }
-
-    body.add("{when}: {settlement.late} fewer, 0 released free\n")
-  }
-
-  body.add("{settlement.guaranteed} guaranteed, {settlement.used} used, ")
-  if settlement.resold > 0 {
-    counted = settlement.resold_counted()
-    body.add("{settlement.resold} resold")
-    body.add(if counted < settlement.resold { " ({counted} counted), " } else { ", " })
-  }
-
-  body.add("{settlement.short} short\n")
-  if settlement.complimentary_from_shortfall > 0 {
-    body.add("Complimentary only if the hotel counts the shortfall: ")
-    body.add("{settlement.complimentary_from_shortfall} x {shown(settlement.price)}\n")
-  }
-
+  if settlement.late > 0 { body.add(late_line(settlement)) }
+  body.add(counts_line(settlement))
+  if settlement.complimentary_from_shortfall > 0 { body.add(complimentary_warning(settlement)) }
   section(title, body)
 }
 
-fn minimum(spending: Spending) -> Text {
+// `freed` is what this deadline released by itself.
+fn deadline_line(period: Period, freed: Int) -> Text {
+  Period { deadline, reported, allowance, .. } = period
+  "By {deadline}: {reported} fewer in all, {freed} released free (up to {allowance} allowed)\n"
+}
+
+fn late_line(settlement: Settlement) -> Text {
+  if settlement.periods.last() is some(last) {
+    "After {last.deadline}: {settlement.late} fewer, 0 released free\n"
+  } else {
+    "No deadline: {settlement.late} fewer, 0 released free\n"
+  }
+}
+
+fn counts_line(settlement: Settlement) -> Text {
+  Settlement { guaranteed, used, resold, short, .. } = settlement
+  counted = settlement.resold_counted()
+  if resold == 0 {
+    "{guaranteed} guaranteed, {used} used, {short} short\n"
+  } else if counted == resold {
+    "{guaranteed} guaranteed, {used} used, {resold} resold, {short} short\n"
+  } else {
+    "{guaranteed} guaranteed, {used} used, {resold} resold ({counted} counted), {short} short\n"
+  }
+}
+
+fn complimentary_warning(rooms: Settlement) -> Text {
+  count = rooms.complimentary_from_shortfall
+  "Complimentary only if the hotel counts the shortfall: {count} x {shown(rooms.price)}\n"
+}
+
+fn spending_section(spending: Spending) -> Text {
   var rows: List<Row> = [["Minimum", shown(spending.minimum)]]
   rows.push(["Charges that count", shown(spending.counted - spending.resale_credit)])
   if spending.resale_credit > 0 {
@@ -236,7 +250,7 @@ fn minimum(spending: Spending) -> Text {
   section("Spending", unicode.format_table(rows, [:left, :right]))
 }
 
-fn offers(quoted: [Offer], together: Money) -> Text {
+fn offers_section(quoted: [Offer], together: Money) -> Text {
   var rows: List<Row> = [["", "Price", "Adds to the bill"]]
   for offer in quoted { rows.push([offer.name, shown(offer.cost), added(offer)]) }
 
