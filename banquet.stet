@@ -8,13 +8,14 @@ import ./booking
 import ./complimentary
 import ./guarantees { charged, has_nothing_complimentary, settle, settles }
 import ./money { TooLarge }
+import ./offers { FoodTab, quote, quoted_cost_of_free_offers, rise_cents, rise_from_free_offers }
 import ./owed
 import ./payments { Balance, paid_cents }
 import ./reductions { ReducedBelowZero }
 import ./refusals { is_true_reason }
 import ./spending { check_minimum }
-import ./surcharges { FoodTab }
-import ./upgrades { NotOnMenu, bills_order, quoted_cost_of_free_offers, upgrade_cost }
+import ./surcharges
+import ./upgrades { NotOnMenu, bills_order, upgrade_cost }
 
 // What a caller needs to write a contract and an event, and to read a bill.
 pub type Night = bedrooms.Night
@@ -29,6 +30,7 @@ pub type Settlement = guarantees.Settlement
 pub type Usage = guarantees.Usage
 pub type Amount = money.Amount
 pub type Money = money.Money
+pub type Offer = offers.Offer
 pub type Payment = payments.Payment
 pub type Allowance = reductions.Allowance
 pub type Count = reductions.Count
@@ -46,7 +48,6 @@ pub type Surcharge = surcharges.Surcharge
 pub type Surcharges = surcharges.Surcharges
 pub type Charge = upgrades.Charge
 pub type Menu = upgrades.Menu
-pub type Offer = upgrades.Offer
 pub type Upgrade = upgrades.Upgrade
 
 pub fn price(contract: Contract, event: Event) -> Bill fails Refusal {
@@ -171,20 +172,21 @@ fn work_out(contract: Contract, event: Event) -> Bill {
   prove spending.shortfall.units == owed.spending_shortfall(contract, event)
   subtotal = money.add(charges, spending.shortfall)
 
-  tab = FoodTab.new(contract.surcharges, food, spending.shortfall)
-  prove tab.sum.units == owed.food_group(contract, event, more_food: 0)
-  billed = contract.surcharges.on(contract.hall, tab.sum, bedrooms.charge)
+  food_group = contract.surcharges.food_group(food, spending.shortfall)
+  tab = FoodTab { surcharges: contract.surcharges, food_group, shortfall: spending.shortfall }
+  prove food_group.units == owed.food_group(contract, event, more_food: 0)
+  billed = contract.surcharges.on(contract.hall, food_group, bedrooms.charge)
   prove subtotal.units + surcharged(billed) == owed.total(contract, event)
   total = money.add(subtotal, billed.charge())
   prove every name, _ in contract.upgrades {
-    surcharges.rise_cents(tab, upgrade_cost(contract.upgrades, name, billed_meals))
+    rise_cents(tab, upgrade_cost(contract.upgrades, name, billed_meals))
       == owed.rise_from_upgrade(contract, event, name)
   }
 
   Balance { paid, due, refund } = payments.balance(total, event.payments)
-  offers = upgrades.offers(contract.upgrades, event.upgrades, billed_meals, tab)
+  offers = quote(contract.upgrades, event.upgrades, billed_meals, tab)
   proof quotes_match_the_menu(contract, event, offers)
-  prove surcharges.rise_cents(tab, quoted_cost_of_free_offers(offers))
+  prove rise_cents(tab, quoted_cost_of_free_offers(offers))
     == owed.rise_from_free_upgrades(contract, event)
 
   Bill {
@@ -202,7 +204,7 @@ fn work_out(contract: Contract, event: Event) -> Bill {
     due,
     refund,
     offers,
-    free_offers_extra: upgrades.rise_from_free_offers(offers, tab),
+    free_offers_extra: rise_from_free_offers(offers, tab),
   }
 }
 

@@ -3,13 +3,14 @@ import ./banquet { price }
 import ./bills { Bill }
 import ./booking { Block, Minimum }
 import ./guarantees { Guarantee, Usage }
+import ./offers { Offer }
 import ./reductions { Reduction }
 import ./samples {
   fewer_on, free_by, june, march, may, minimum_contract, minimum_event, plain_contract, plain_event,
   printed,
 }
 import ./statement
-import ./upgrades { Offer, Upgrade }
+import ./upgrades { Upgrade }
 
 // With every room used it comes to 1,000 + 5,000 + 1,000, which is 1,000 under the minimum.
 fn one_night() -> Contract {

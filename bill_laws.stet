@@ -5,12 +5,13 @@ import ./banquet { price, quotes_match_the_menu }
 import ./bills { complimentary_worth }
 import ./booking { Block, Contract, Event }
 import ./guarantees { Settlement, Usage }
+import ./offers { Offer, quoted_cost_of_free_offers }
 import ./owed
 import ./reductions {
   Count, Deadline, Deadlines, Reduction, accounts_for, released_by, reported_by, reported_late,
 }
 import ./surcharges { less_carries_no_more }
-import ./upgrades { Offer, order_cost, quoted_cost_of_free_offers, upgrade_cost }
+import ./upgrades { order_cost, upgrade_cost }
 
 // If an uneaten meal were charged again as a spending shortfall, a no-show would raise the bill.
 pub proof fn an_empty_chair_never_costs_more(contract: Contract, event: Event, attended: Count) {

@@ -4,11 +4,12 @@ import ./bedrooms { Night }
 import ./booking { Contract, Event }
 import ./guarantees { Settlement, charged }
 import ./money { Money }
+import ./offers { Offer }
 import ./owed
 import ./payments { Payment }
 import ./spending { Spending }
 import ./surcharges { BilledSurcharges, levies }
-import ./upgrades { Charge, Offer }
+import ./upgrades { Charge }
 
 pub data Bill is Json {
   hall: Money,

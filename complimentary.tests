@@ -4,13 +4,13 @@ import ./bills { Bill }
 import ./booking { Block, Contract, Minimum }
 import ./guarantees { settle }
 import ./money { Amount }
+import ./offers { Offer }
 import ./reductions { Deadline }
 import ./samples {
   fewer_on, free_by, june, march, may, plain_contract, plain_event, printed, section, twenty_rooms,
 }
 import ./statement
 import ./surcharges { Rates, Surcharges }
-import ./upgrades { Offer }
 
 fn giving_one_in(rooms: OneIn?) -> Contract {
   Contract { ..plain_contract(), complimentary_one_in: rooms }

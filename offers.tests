@@ -2,21 +2,20 @@
 import ./banquet { price }
 import ./bills { Bill }
 import ./booking { Contract, Event, Minimum }
-import ./money { Money }
 import ./samples {
   april, empty_contract, fewer_on, free_by, largest, march, may, minimum_contract, minimum_event,
   ordering, plain_contract, plain_event, printed, rises_of, section, surcharged_contract,
   surcharged_event,
 }
 import ./statement
-import ./surcharges { FoodTab, Rates, Surcharges }
-import ./upgrades { Menu, Offer, Upgrade, offers }
+import ./surcharges { Rates }
+import ./upgrades { Upgrade }
 
 test "an upgrade is free up to the last cent that's owed anyway" {
   menu: Menu = Map.of_pairs([("wine", Upgrade.per_meal(2.50)), ("cake", Upgrade.flat(100.01))])
-  tab = FoodTab.new(Surcharges {}, food: 0, shortfall: 100)
-  expect offers(menu, Set(), 40, tab).map(offer => offer.is_free()) == [true, false]
-  expect offers(menu, Set.of(["wine"]), 40, tab)
+  tab = FoodTab { surcharges: Surcharges {}, food_group: 0, shortfall: 100 }
+  expect quote(menu, Set(), 40, tab).map(offer => offer.is_free()) == [true, false]
+  expect quote(menu, Set.of(["wine"]), 40, tab)
     == [Offer { name: "cake", cost: 100.01, extra: 0.01 }]
 }
 

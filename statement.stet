@@ -9,10 +9,10 @@ import ./bills { Bill, sum_of_lines, surcharged }
 import ./booking { Contract, Event }
 import ./guarantees { Settlement, charged }
 import ./money { Amount, Money }
+import ./offers { Offer }
 import ./reductions { Period }
 import ./spending { Spending }
 import ./surcharges { BilledSurcharges, Rate, Surcharge }
-import ./upgrades { Offer }
 
 type Row = List<Text>
 

@@ -76,7 +76,7 @@ fn levy(rates: Rates, service_is_taxed: Bool, sum: Money) -> Surcharge {
   claim fails == (taxed_cents(rates, service_is_taxed, sum.units) > Int.max_value())
   claim if succeeds { levies(result, rates, service_is_taxed, sum.units) }
 
-  (service, taxed, tax) = in_cents(rates, service_is_taxed, sum.units)
+  WideSurcharge { service, taxed, tax } = wide_levy(rates, service_is_taxed, sum.units)
   Surcharge {
     rates,
     sum,
@@ -84,6 +84,17 @@ fn levy(rates: Rates, service_is_taxed: Bool, sum: Money) -> Surcharge {
     taxed: money.from_cents(taxed),
     tax: money.from_cents(tax),
   }
+}
+
+// The sum that the food's rates apply to.
+internal fn Surcharges.food_group(self, food: Money, spending_shortfall: Money) -> Money {
+  if @on_spending_shortfall { money.add(food, spending_shortfall) } else { food }
+}
+
+// The service and the tax together, on a food group of this many cents.
+internal fn Surcharges.cents_on_food(self, cents: i128) -> i128 {
+  levied = wide_levy(@food, @service_is_taxed, cents)
+  levied.service + levied.tax
 }
 
 internal fn Surcharges.on(self, hall: Money, food: Money, rooms: Money) -> BilledSurcharges {
@@ -100,57 +111,17 @@ internal fn BilledSurcharges.charge(self) -> Money {
 
 fn Surcharge.charge(self) -> Money { money.add(@service, @tax) }
 
-// Returns the service, the amount that's taxed and the tax.
-fn in_cents(rates: Rates, service_is_taxed: Bool, sum: i128) -> (i128, i128, i128) {
+// A surcharge in cents, which may be more than an amount holds.
+data WideSurcharge { service: i128, taxed: i128, tax: i128 }
+
+fn wide_levy(rates: Rates, service_is_taxed: Bool, sum: i128) -> WideSurcharge {
   service = percent_of(rates.service, sum)
   taxed = if service_is_taxed { sum + service } else { sum }
-  (service, taxed, percent_of(rates.tax, taxed))
+  WideSurcharge { service, taxed, tax: percent_of(rates.tax, taxed) }
 }
 
 fn percent_of(rate: Rate, cents: i128) -> i128 {
   claim result == share(rate, cents)
 
   (cents * rate.units + 50_000) / 100_000
-}
-
-// Where the food stands on a bill, which decides what more of it would cost. `sum` is the food
-// group's, and `shortfall` is the spending shortfall.
-pub data FoodTab { surcharges: Surcharges, sum: Money, shortfall: Money }
-
-pub fn FoodTab.new(surcharges: Surcharges, food: Money, shortfall: Money) -> FoodTab {
-  sum = if surcharges.on_spending_shortfall { money.add(food, shortfall) } else { food }
-  FoodTab { surcharges, sum, shortfall }
-}
-
-pub spec fn rise_cents(tab: FoodTab, cost: Int) -> Int {
-  terms = tab.surcharges
-  unmet = max(cost - tab.shortfall.units, 0)
-  added = if terms.on_spending_shortfall { unmet } else { cost }
-  unmet
-    + surcharge_on(terms.food, terms.service_is_taxed, tab.sum.units + added)
-    - surcharge_on(terms.food, terms.service_is_taxed, tab.sum.units)
-}
-
-// What the total would rise by with more food at this cost, which uses up the shortfall first.
-// The cost is in cents, since several upgrades may cost more than an amount holds, yet add less.
-pub fn FoodTab.rise(self, cost: i128) -> Money {
-  require cost >= 0
-
-  claim fails == (rise_cents(self, cost) > Int.max_value())
-  claim if succeeds { result.units == rise_cents(self, cost) }
-
-  unmet = money.from_cents(max(cost - @shortfall.units, 0))
-
-  // What replaces a surcharged shortfall is in the group's sum already.
-  added = if @surcharges.on_spending_shortfall { i128(unmet.units) } else { cost }
-
-  // The group is rounded as a whole, so surcharging the cost by itself could be a cent or two out.
-  before = @surcharges.on_food(@sum.units)
-  after = @surcharges.on_food(@sum.units + added)
-  money.from_cents(after - before + unmet.units)
-}
-
-fn Surcharges.on_food(self, sum: i128) -> i128 {
-  (service, _, tax) = in_cents(@food, @service_is_taxed, sum)
-  service + tax
 }

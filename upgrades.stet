@@ -1,7 +1,6 @@
-// Prices the menu upgrades that were ordered, and quotes the others.
+// Prices the menu upgrades that were ordered.
 import ./money { Money, TooLarge }
 import ./reductions { Count }
-import ./surcharges { FoodTab, rise_cents }
 
 // A price per meal applies to every meal that's billed, eaten or not.
 pub type Upgrade = per_meal(Money) | flat(Money)
@@ -9,10 +8,6 @@ pub type Menu = Map<Text, Upgrade>
 
 pub data Charge { name: Text, cost: Money }
 pub data Order { charges: List<Charge>, cost: Money }
-
-// `cost` is the menu's price, and `extra` is what the total would rise by if this one upgrade were
-// added. That leaves out money that's owed anyway, and includes surcharges.
-pub data Offer { name: Text, cost: Money, extra: Money }
 
 pub data NotOnMenu { name: Text }
 
@@ -35,7 +30,7 @@ pub spec fn bills_order(charges: [Charge], menu: Menu, names: [Text], meals: Int
   }
 }
 
-fn Upgrade.cost(self, meals: Count) -> Money {
+internal fn Upgrade.cost(self, meals: Count) -> Money {
   match self {
     :per_meal(price) => money.times(price, meals)
     :flat(price) => price
@@ -63,61 +58,4 @@ pub fn price_order(menu: Menu, ordered: Set<Text>, meals: Count) -> Order {
   }
 
   Order { charges, cost: total }
-}
-
-pub fn offers(menu: Menu, ordered: Set<Text>, meals: Count, tab: FoodTab) -> List<Offer> {
-  spec is_countable = every name, _ in menu {
-    upgrade_cost(menu, name, meals) <= Int.max_value()
-      and (ordered.has(name) or rise_cents(tab, upgrade_cost(menu, name, meals)) <= Int.max_value())
-  }
-
-  claim if is_countable { succeeds }
-  claim if succeeds {
-    every offer in result {
-      menu.has(offer.name)
-        and not ordered.has(offer.name)
-        and offer.cost.units == upgrade_cost(menu, offer.name, meals)
-        and offer.extra.units == rise_cents(tab, offer.cost.units)
-    }
-  }
-
-  claim if succeeds {
-    every name, _ in menu {
-      ordered.has(name) or any offer in result { offer.name == name }
-    }
-  }
-
-  claim if succeeds {
-    result.map(offer => offer.name) == menu.keys().filter(name => not ordered.has(name))
-  }
-
-  var quoted = List<Offer>()
-  for name, upgrade in menu {
-    if ordered.has(name) { continue }
-    cost = upgrade.cost(meals)
-    quoted.push(Offer { name, cost, extra: tab.rise(cost.units) })
-  }
-
-  quoted
-}
-
-pub spec fn quoted_cost_of_free_offers(quoted: [Offer]) -> Int {
-  quoted.sum(offer => if offer.extra.units == 0 { offer.cost.units } else { 0 })
-}
-
-// What the total would rise by if every free offer were ordered. They share one shortfall and one
-// rounding, so it needn't be nothing.
-pub fn rise_from_free_offers(quoted: [Offer], tab: FoodTab) -> Money {
-  claim fails == (rise_cents(tab, quoted_cost_of_free_offers(quoted)) > Int.max_value())
-  claim if succeeds {
-    result.units == rise_cents(tab, quoted_cost_of_free_offers(quoted))
-  }
-
-  tab.rise(quoted.sum(offer => if offer.is_free() { i128(offer.cost.units) } else { 0 }))
-}
-
-pub fn Offer.is_free(self) -> Bool {
-  claim result == (@extra.units == 0)
-
-  @extra == 0
 }
