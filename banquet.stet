@@ -7,6 +7,7 @@ import ./bills { complimentary_worth, levies_groups, sum_of_lines, surcharged }
 import ./booking
 import ./complimentary
 import ./guarantees { charged, has_nothing_complimentary, settle, settles }
+import ./lemmas { quotes_match_the_menu }
 import ./money { TooLarge }
 import ./offers { FoodTab, quote, quoted_cost_of_free_offers, rise_cents, rise_from_free_offers }
 import ./owed
@@ -206,17 +207,4 @@ fn work_out(contract: Contract, event: Event) -> Bill {
     offers,
     free_offers_extra: rise_from_free_offers(offers, tab),
   }
-}
-
-// The free offers' quoted prices come to what the menu asks for the free upgrades.
-internal proof fn quotes_match_the_menu(contract: Contract, event: Event, offers: [Offer]) {
-  require offers.map(offer => offer.name)
-    == contract.upgrades.keys().filter(name => not event.upgrades.has(name))
-  require every offer in offers {
-    offer.cost.units
-        == upgrade_cost(contract.upgrades, offer.name, owed.billed_meals(contract, event))
-      and offer.extra.units == owed.rise_from_upgrade(contract, event, offer.name)
-  }
-
-  claim quoted_cost_of_free_offers(offers) == owed.menu_cost_of_free_upgrades(contract, event)
 }

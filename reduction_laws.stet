@@ -1,7 +1,13 @@
-// Rules that compare two ways of reporting the same fall in numbers, or of releasing it.
+// Rules about reductions: how many are released, and then what that means for the bill.
 import time { Date }
+import ./banquet { price }
+import ./booking { Contract, Event }
+import ./guarantees { Settlement }
+import ./lemmas { smaller_charges_cost_no_more }
+import ./owed
 import ./reductions {
-  Count, Deadline, Deadlines, Reduction, allowed, release, released_by, reported_by,
+  Count, Deadline, Deadlines, Reduction, accounts_for, allowed, release, released_by, reported_by,
+  reported_late,
 }
 
 // No deadline separates the two dates.
@@ -111,6 +117,108 @@ pub proof fn nothing_permitted_releases_more(
   never_behind(booked, deadlines, reductions, totals, deadlines.size)
 }
 
+// However late the deadlines are, a night releases no more rooms than had been given up by then.
+pub proof fn no_room_is_released_after_its_night(contract: Contract, event: Event) {
+  claim if price(contract, event) returns bill {
+    every night in bill.nights {
+      event.nights.get(night.date) is some(usage)
+        and night.rooms.released <= reported_by(usage.reductions, night.date)
+    }
+  }
+
+  // Where no reduction is after the night, all that a deadline saw had been reported by then.
+  prove every date, block in contract.nights {
+    if owed.night_fits(contract, event, date, block) and event.nights.get(date) is some(usage) {
+      released_by(block.booked, contract.room_deadlines, usage.reductions)
+        <= reported_by(usage.reductions, date)
+    }
+  }
+}
+
+// No reduction vanishes from the bill, and none is counted twice.
+pub proof fn every_reduction_is_counted_once(contract: Contract, event: Event) {
+  claim if price(contract, event) returns bill {
+    counts_each_once(bill.meals, contract.meals.deadlines, event.guest_reductions)
+      and every night in bill.nights {
+        event.nights.get(night.date) is some(usage)
+          and counts_each_once(night.rooms, contract.room_deadlines, usage.reductions)
+      }
+  }
+
+  if price(contract, event) returns bill {
+    settling_counts_each_once(
+      bill.meals, contract.meals.booked, contract.meals.deadlines, event.guest_reductions,
+    )
+
+    // Each night is settled as the meals are.
+    prove every night in bill.nights {
+      event.nights.get(night.date) is some(usage)
+        and counts_each_once(night.rooms, contract.room_deadlines, usage.reductions)
+    } by {
+      if event.nights.get(night.date) is some(usage) {
+        settling_counts_each_once(
+          night.rooms, night.rooms.booked, contract.room_deadlines, usage.reductions,
+        )
+      }
+    }
+  }
+}
+
+// Those that missed every deadline are late, and the last deadline's count has all of the others.
+spec fn counts_each_once(
+  settlement: Settlement,
+  deadlines: [Deadline],
+  reductions: [Reduction],
+) -> Bool {
+  in_time = settlement.periods.last()?.reported else 0
+  in_time + settlement.late == reductions.sum(reduction => reduction.fewer)
+    and settlement.late == reductions.sum(reduction => {
+      if every deadline in deadlines { deadline.date < reduction.date } {
+        reduction.fewer
+      } else {
+        0
+      }
+    })
+}
+
+// Telling the venue earlier, or telling it of more, never raises the bill. Splitting a reduction
+// within a period reports the same by each deadline, so it can't change the total either way.
+pub proof fn telling_the_venue_never_costs_more(contract: Contract, prompt: Event, slow: Event) {
+  require identical(slow, Event {
+    ..prompt,
+    guest_reductions: slow.guest_reductions,
+    nights: slow.nights,
+  })
+
+  require reports_as_much(prompt.guest_reductions, slow.guest_reductions, contract.meals.deadlines)
+  require every date, _ in contract.nights {
+    prompt.nights.get(date) is some(early)
+      and slow.nights.get(date) is some(late)
+      and early.used == late.used
+      and early.resold == late.resold
+      and reports_as_much(early.reductions, late.reductions, contract.room_deadlines)
+  }
+
+  claim if price(contract, prompt) returns bill and price(contract, slow) returns other {
+    bill.total <= other.total
+  }
+
+  // At least as many meals and rooms are released, so no more of either are billed.
+  prove owed.billed_meals(contract, prompt) <= owed.billed_meals(contract, slow)
+  prove owed.food(contract, prompt) <= owed.food(contract, slow)
+  prove owed.rooms(contract, prompt) <= owed.rooms(contract, slow)
+
+  smaller_charges_cost_no_more(contract, prompt, slow)
+}
+
+spec fn reports_as_much(more: [Reduction], less: [Reduction], deadlines: [Deadline]) -> Bool {
+  every deadline in deadlines {
+    reported_by(more, deadline.date) >= reported_by(less, deadline.date)
+  }
+}
+
+// The rest are lemmas for the proofs above.
+
 proof fn never_behind(
   booked: Count,
   deadlines: [Deadline],
@@ -138,4 +246,24 @@ proof fn reported_in_parts(all: [Reduction], a: [Reduction], b: [Reduction], dat
   require is_permutation(all, a + b)
 
   claim reported_by(all, date) == reported_by(a, date) + reported_by(b, date)
+}
+
+proof fn settling_counts_each_once(
+  settlement: Settlement,
+  booked: Count,
+  deadlines: Deadlines,
+  reductions: [Reduction],
+) {
+  require accounts_for(settlement.periods, booked, deadlines, reductions)
+  require settlement.late == reported_late(deadlines, reductions)
+
+  claim counts_each_once(settlement, deadlines, reductions)
+
+  // The deadlines are in order, so to miss the last is to miss them all.
+  if deadlines.last() is some(last) {
+    prove every deadline in deadlines { deadline.date <= last.date }
+    prove settlement.periods.last()?.reported == reported_by(reductions, last.date)
+    prove reported_by(reductions, last.date) + settlement.late
+      == reductions.sum(reduction => reduction.fewer)
+  }
 }

@@ -1,11 +1,11 @@
-// Rules about surcharges and payments. They're worded from what a family sees on its bill, and use
-// none of the formulas that work a surcharge out.
+// Rules about surcharges. They're worded from what a family sees on its bill, and use none of the
+// formulas that work a surcharge out.
 import time { Date }
 import ./banquet { price }
-import ./bill_laws { differ_only_in_rooms, paid_by_others }
 import ./bills { surcharged }
 import ./booking { Block, Contract, Event }
 import ./guarantees { charged }
+import ./law_terms { differ_only_in_rooms, paid_by_others }
 import ./money { Money }
 import ./owed
 import ./surcharges { Rate, Rates, Surcharge }
@@ -62,23 +62,5 @@ pub proof fn rooms_change_no_other_surcharge(contract: Contract, one: Event, ano
 
   claim if price(contract, one) returns bill and price(contract, another) returns other {
     bill.surcharges.hall == other.surcharges.hall and bill.surcharges.food == other.surcharges.food
-  }
-}
-
-// A deposit doesn't count toward the minimum, and changes no total or offer.
-pub proof fn paying_changes_nothing_owed(contract: Contract, unpaid: Event, paid: Event) {
-  require identical(paid, Event { ..unpaid, payments: paid.payments })
-
-  claim if price(contract, unpaid) returns bill and price(contract, paid) returns other {
-    bill.spending == other.spending
-      and bill.subtotal == other.subtotal
-      and bill.surcharges == other.surcharges
-      and bill.total == other.total
-      and bill.free_offers_extra == other.free_offers_extra
-      and every offer in bill.offers {
-        every same in other.offers {
-          if same.name == offer.name { same == offer }
-        }
-      }
   }
 }

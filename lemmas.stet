@@ -1,0 +1,45 @@
+// Facts about owed.stet's formulas, as steps for the proofs in other files.
+import ./booking { Contract, Event }
+import ./offers { Offer, quoted_cost_of_free_offers }
+import ./owed
+import ./surcharges { less_carries_no_more }
+import ./upgrades { upgrade_cost }
+
+// A saving may come back as a spending shortfall, but never with more surcharges than it had.
+internal proof fn smaller_charges_cost_no_more(contract: Contract, less: Event, more: Event) {
+  require owed.food(contract, less) <= owed.food(contract, more)
+  require owed.rooms(contract, less) <= owed.rooms(contract, more)
+  require owed.resale(contract, less) >= owed.resale(contract, more)
+
+  claim if owed.keeps_rooms_out_of_food_group(contract) {
+    owed.total(contract, less) <= owed.total(contract, more)
+  }
+
+  if not owed.keeps_rooms_out_of_food_group(contract) { return }
+  terms = contract.surcharges
+  less_carries_no_more(
+    terms.rooms,
+    terms.service_is_taxed,
+    owed.rooms(contract, less),
+    owed.rooms(contract, more),
+  )
+  less_carries_no_more(
+    terms.food,
+    terms.service_is_taxed,
+    owed.food_group(contract, less, more_food: 0),
+    owed.food_group(contract, more, more_food: 0),
+  )
+}
+
+// The free offers' quoted prices come to what the menu asks for the free upgrades.
+internal proof fn quotes_match_the_menu(contract: Contract, event: Event, offers: [Offer]) {
+  require offers.map(offer => offer.name)
+    == contract.upgrades.keys().filter(name => not event.upgrades.has(name))
+  require every offer in offers {
+    offer.cost.units
+        == upgrade_cost(contract.upgrades, offer.name, owed.billed_meals(contract, event))
+      and offer.extra.units == owed.rise_from_upgrade(contract, event, offer.name)
+  }
+
+  claim quoted_cost_of_free_offers(offers) == owed.menu_cost_of_free_upgrades(contract, event)
+}
