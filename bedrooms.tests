@@ -1,7 +1,7 @@
 // How a night's resold rooms and dated reductions reach the bill.
 import ./banquet { price }
 import ./bills { Bill }
-import ./booking { Block, Minimum }
+import ./booking { Minimum }
 import ./guarantees { Guarantee, Usage }
 import ./offers { Offer }
 import ./reductions { Reduction }

@@ -43,3 +43,17 @@ internal proof fn quotes_match_the_menu(contract: Contract, event: Event, offers
 
   claim quoted_cost_of_free_offers(offers) == owed.menu_cost_of_free_upgrades(contract, event)
 }
+
+// So if the sums overflow at this night, then so would the whole.
+internal proof fn a_night_is_part_of_the_whole(contract: Contract, event: Event, at: Int) {
+  spec nights = contract.nights.entry_list()
+
+  require 0 <= at < nights.size
+
+  claim nights[..at].sum(done => owed.night_charge(contract, event, done.key, done.value))
+      + owed.night_charge(contract, event, nights[at].key, nights[at].value)
+    <= owed.rooms(contract, event)
+  claim nights[..at].sum(done => owed.night_resale(event, done.key, done.value))
+      + owed.night_resale(event, nights[at].key, nights[at].value)
+    <= owed.resale(contract, event)
+}
