@@ -3,20 +3,21 @@
 pub module
 
 import ./bedrooms { settle_nights, settles_nights }
-import ./bills { complimentary_worth, levies_groups, sum_of_lines, surcharged }
+import ./bills { complimentary_worth, levies_groups, sum_of_lines }
 import ./booking
+import ./catering { price_food }
 import ./complimentary
-import ./guarantees { charged, has_nothing_complimentary, settle, settles }
+import ./guarantees { charged, has_nothing_complimentary, settles }
 import ./lemmas { quotes_match_the_menu }
 import ./money { TooLarge }
-import ./offers { FoodTab, quote, quoted_cost_of_free_offers, rise_cents, rise_from_free_offers }
+import ./offers { FoodTab, quote, rise_from_free_offers }
 import ./owed
 import ./payments { Balance, paid_cents }
-import ./reductions { ReducedBelowZero }
+import ./reductions
 import ./refusals { is_true_reason }
 import ./spending { check_minimum }
 import ./surcharges
-import ./upgrades { NotOnMenu, bills_order, upgrade_cost }
+import ./upgrades { bills_order, upgrade_cost }
 
 // What a caller needs to write a contract and an event, and to read a bill.
 pub type Night = bedrooms.Night
@@ -154,48 +155,30 @@ fn work_out(contract: Contract, event: Event) -> Bill {
     is_true_reason(refusal, contract, event) and not owed.fits(contract, event)
   }
 
-  meals = settle(contract.meals, event.meal_usage()) catch ReducedBelowZero(_) {
-    fail Refusal.too_many_guests_dropped
-  }
-
-  billed_meals = meals.used + meals.short
-  order = upgrades.price_order(contract.upgrades, event.upgrades, billed_meals) catch NotOnMenu(e) {
-    fail Refusal.unknown_upgrade(e.name)
-  }
-
-  food = money.add(money.add(meals.charge(), order.cost), event.extras)
-  bedrooms = settle_nights(contract, event)
-  spending = check_minimum(contract.minimum, contract.hall, food, bedrooms)
-  charges = money.add(money.add(contract.hall, food), bedrooms.charge)
-
-  // These steps tie each sum to owed.stet's, so that one that overflows is known to be too large.
-  prove food.units == owed.food(contract, event)
-  prove spending.shortfall.units == owed.spending_shortfall(contract, event)
+  // The charges, and whatever they leave of the minimum.
+  food = price_food(contract, event)
+  rooms = settle_nights(contract, event)
+  spending = check_minimum(contract.minimum, contract.hall, food.charge, rooms)
+  charges = money.add(money.add(contract.hall, food.charge), rooms.charge)
   subtotal = money.add(charges, spending.shortfall)
 
-  food_group = contract.surcharges.food_group(food, spending.shortfall)
-  tab = FoodTab { surcharges: contract.surcharges, food_group, shortfall: spending.shortfall }
-  prove food_group.units == owed.food_group(contract, event, more_food: 0)
-  billed = contract.surcharges.on(contract.hall, food_group, bedrooms.charge)
-  prove subtotal.units + surcharged(billed) == owed.total(contract, event)
+  // Service and tax go on top, and the payments are set against that.
+  food_group = contract.surcharges.food_group(food.charge, spending.shortfall)
+  billed = contract.surcharges.on(contract.hall, food_group, rooms.charge)
   total = money.add(subtotal, billed.charge())
-  prove every name, _ in contract.upgrades {
-    rise_cents(tab, upgrade_cost(contract.upgrades, name, billed_meals))
-      == owed.rise_from_upgrade(contract, event, name)
-  }
-
   Balance { paid, due, refund } = payments.balance(total, event.payments)
-  offers = quote(contract.upgrades, event.upgrades, billed_meals, tab)
+
+  // What each of the other upgrades would add.
+  tab = FoodTab { surcharges: contract.surcharges, food_group, shortfall: spending.shortfall }
+  offers = quote(contract.upgrades, event.upgrades, food.billed_meals, tab)
   proof quotes_match_the_menu(contract, event, offers)
-  prove rise_cents(tab, quoted_cost_of_free_offers(offers))
-    == owed.rise_from_free_upgrades(contract, event)
 
   Bill {
     hall: contract.hall,
-    meals,
-    upgrades: order.charges,
+    meals: food.meals,
+    upgrades: food.upgrades,
     extras: event.extras,
-    nights: bedrooms.nights,
+    nights: rooms.nights,
     spending,
     subtotal,
     surcharges: billed,
