@@ -1,9 +1,9 @@
 // Facts about owed.stet's formulas, as steps for the proofs in other files.
+import ./bills { are_the_offers }
 import ./booking { Contract, Event }
-import ./offers { Offer, quoted_cost_of_free_offers }
+import ./offers { FoodTab, Offer, quoted_cost_of_free_offers, rise_cents }
 import ./owed
 import ./surcharges { less_carries_no_more }
-import ./upgrades { upgrade_cost }
 
 // A saving may come back as a spending shortfall, but never with more surcharges than it had.
 internal proof fn smaller_charges_cost_no_more(contract: Contract, less: Event, more: Event) {
@@ -33,15 +33,27 @@ internal proof fn smaller_charges_cost_no_more(contract: Contract, less: Event, 
 
 // The free offers' quoted prices come to what the menu asks for the free upgrades.
 internal proof fn quotes_match_the_menu(contract: Contract, event: Event, offers: [Offer]) {
-  require offers.map(offer => offer.name)
-    == contract.upgrades.keys().filter(name => not event.upgrades.has(name))
-  require every offer in offers {
-    offer.cost.units
-        == upgrade_cost(contract.upgrades, offer.name, owed.billed_meals(contract, event))
-      and offer.extra.units == owed.rise_from_upgrade(contract, event, offer.name)
-  }
+  require are_the_offers(offers, contract, event)
 
   claim quoted_cost_of_free_offers(offers) == owed.menu_cost_of_free_upgrades(contract, event)
+}
+
+// The tab has all that's needed to tell what the free offers would add together.
+internal proof fn free_offers_rise_as_owed(
+  contract: Contract,
+  event: Event,
+  tab: FoodTab,
+  offers: [Offer],
+) {
+  require tab.surcharges == contract.surcharges
+  require tab.food_group.units == owed.food_group(contract, event, more_food: 0)
+  require tab.shortfall.units == owed.spending_shortfall(contract, event)
+  require are_the_offers(offers, contract, event)
+
+  claim rise_cents(tab, quoted_cost_of_free_offers(offers))
+    == owed.rise_from_free_upgrades(contract, event)
+
+  quotes_match_the_menu(contract, event, offers)
 }
 
 // So if the sums overflow at this night, then so would the whole.

@@ -35,12 +35,6 @@ pub fn quote(menu: Menu, ordered: Set<Text>, meals: Count, tab: FoodTab) -> List
   }
 
   claim if succeeds {
-    every name, _ in menu {
-      ordered.has(name) or any offer in result { offer.name == name }
-    }
-  }
-
-  claim if succeeds {
     result.map(offer => offer.name) == menu.keys().filter(name => not ordered.has(name))
   }
 

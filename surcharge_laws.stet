@@ -8,7 +8,7 @@ import ./guarantees { charged }
 import ./law_terms { differ_only_in_rooms, paid_by_others }
 import ./money { Money }
 import ./owed
-import ./surcharges { Rate, Rates, Surcharge }
+import ./surcharges { Rate, Rates, Surcharge, levies }
 
 // Each charge on the bill is in its own group and no other, and each surcharge is added once.
 pub proof fn each_group_is_surcharged_once(contract: Contract, event: Event) {
@@ -23,6 +23,19 @@ pub proof fn each_group_is_surcharged_once(contract: Contract, event: Event) {
       and is_fair(bill.surcharges.rooms, terms.rooms, terms.service_is_taxed, rooms)
       and bill.total.units == bill.subtotal.units + surcharged(bill.surcharges)
   }
+
+  // The food's lines come to the sum that its rates were levied on.
+  if price(contract, event) returns bill {
+    food = charged(bill.meals) + bill.upgrades.sum(charge => charge.cost.units) + bill.extras.units
+    shortfall = if terms.on_spending_shortfall { bill.spending.shortfall.units } else { 0 }
+    a_levy_is_fair(bill.surcharges.food, terms.food, terms.service_is_taxed, food + shortfall)
+  }
+}
+
+proof fn a_levy_is_fair(surcharge: Surcharge, rates: Rates, service_is_taxed: Bool, cents: Int) {
+  require levies(surcharge, rates, service_is_taxed, cents)
+
+  claim is_fair(surcharge, rates, service_is_taxed, cents)
 }
 
 spec fn is_fair(surcharge: Surcharge, rates: Rates, service_is_taxed: Bool, cents: Int) -> Bool {
