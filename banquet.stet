@@ -46,6 +46,9 @@ fn work_out(contract: Contract, event: Event) -> Bill {
     is_true_reason(refusal, contract, event) and not owed.fits(contract, event)
   }
 
+  // `price` claims this too, but proves it only by a long search unless it's said here.
+  claim if succeeds { bills.has_right_offers(result, contract, event) }
+
   // The charges, and whatever they leave of the minimum.
   food = price_food(contract, event)
   rooms = settle_nights(contract, event)

@@ -14,6 +14,11 @@ pub proof fn an_offer_is_kept(contract: Contract, before: Event, offer: Offer, a
   claim if price(contract, before) returns bill and price(contract, after) returns upgraded {
     if bill.offers.has(offer) { upgraded.total.units == bill.total.units + offer.extra.units }
   }
+
+  // Ordering it is spending its price on more food.
+  spec cost = upgrade_cost(contract.upgrades, offer.name, owed.billed_meals(contract, before))
+  prove owed.food(contract, after) == owed.food(contract, before) + cost
+  prove owed.total(contract, after) == owed.total_with(contract, before, cost)
 }
 
 // Ordering every upgrade that adds nothing raises the bill by just what it warned of.

@@ -154,12 +154,6 @@ pub proof fn every_reduction_is_counted_once(contract: Contract, event: Event) {
     prove every night in bill.nights {
       event.nights.get(night.date) is some(usage)
         and counts_each_once(night.rooms, contract.room_deadlines, usage.reductions)
-    } by {
-      if event.nights.get(night.date) is some(usage) {
-        settling_counts_each_once(
-          night.rooms, night.rooms.booked, contract.room_deadlines, usage.reductions,
-        )
-      }
     }
   }
 }
