@@ -1,111 +1,135 @@
 # Birthday Banquet Shrinks
 
-A library that prices a falling guest count against a venue's meal guarantee, spending minimum and reserved bedrooms, without charging twice for the same loss. It also shows which menu upgrades would cost nothing, because that money is owed anyway. It takes off the hotel's complimentary rooms, adds any service charges and tax, and sets deposits against the total. [NOTES.md](NOTES.md) says how it reads a contract where [SPEC.md](SPEC.md) is silent.
+A family books a hall, a dinner and a block of bedrooms, and then its guest list shrinks. This library works out what the family owes, without charging twice for the same loss. It also shows which menu upgrades would cost nothing, because that money is owed anyway. A small command prints the bill.
 
-## The command
+The bill rests on four ideas:
+
+- A **guarantee** is the number of meals, or of rooms on one night, that the family has to pay for even if fewer are used. It starts as the number booked.
+- A **reduction** is the family telling the venue that it needs fewer. Each **deadline** in the contract releases some of those from the guarantee for free, up to its allowance.
+- A **shortfall** is the meals or rooms that were guaranteed but not used. They're charged at the full price, except for rooms that the hotel **resold** to someone else.
+- The **minimum** is the least that the family agreed to spend before service and tax, and reductions don't lower it. Uneaten meals count as spending, and where rooms count at all, so do empty and resold ones. Whatever is still missing is charged as the **spending shortfall**.
+
+## Pricing a party
+
+The command reads two files, whose fields are all [listed below](#reference-the-two-files). The contract says what was booked, as in [examples/contract.json](examples/contract.json):
+
+```json
+{
+  "hall": 1500,
+  "meals": {
+    "booked": 120,
+    "price": 65,
+    "deadlines": [
+      {"date": "2027-04-12", "free": {"percent": 15}},
+      {"date": "2027-06-05", "free": {"count": 5}}
+    ]
+  },
+  "nights": {
+    "2027-06-11": {"booked": 10, "price": 129},
+    "2027-06-12": {"booked": 20, "price": 149}
+  },
+  "room_deadlines": [{"date": "2027-05-12", "free": {"percent": 20}}],
+  "minimum": {"amount": 13000},
+  "upgrades": {
+    "champagne toast": {"per_meal": 7.50},
+    "prime rib": {"per_meal": 14},
+    "hundred-candle cake": {"flat": 350},
+    "late coffee bar": {"flat": 280}
+  }
+}
+```
+
+The event says what then happened, as in [examples/event.json](examples/event.json):
+
+```json
+{
+  "guest_reductions": [
+    {"date": "2027-03-20", "fewer": 8},
+    {"date": "2027-04-10", "fewer": 6},
+    {"date": "2027-05-30", "fewer": 11}
+  ],
+  "attended": 92,
+  "nights": {
+    "2027-06-11": {"used": 7, "resold": 1},
+    "2027-06-12": {"reductions": [{"date": "2027-05-01", "fewer": 6}], "used": 13, "resold": 3}
+  },
+  "upgrades": ["hundred-candle cake"],
+  "extras": 212.40
+}
+```
+
+From this folder, build the command and run it:
 
     stet build src/banquet/main.stet -o tmp/banquet
     tmp/banquet examples/contract.json examples/event.json
-    tmp/banquet --json examples/contract.json examples/event.json
 
-The first run prints [examples/bill.txt](examples/bill.txt), which ends:
+It prints the charges, and then how it came to them:
 
-    Upgrades, each by itself
-                          Price  Adds to the bill
-      champagne toast    757.50             58.90
-      prime rib        1,414.00            715.40
-      late coffee bar    280.00           nothing
+```text
+Bill
+  Hall                                        1,500.00
+  Meals eaten                    92 x 65.00   5,980.00
+  Meal shortfall                  9 x 65.00     585.00
+  Upgrade: hundred-candle cake                  350.00
+  Other food and drink                          212.40
+  Rooms on 2027-06-11            7 x 129.00     903.00
+  Room shortfall on 2027-06-11   2 x 129.00     258.00
+  Rooms on 2027-06-12           13 x 149.00   1,937.00
+  Spending shortfall                            698.60
+  Total                                      12,424.00
 
-Upgrades share the spending shortfall, and their surcharges are rounded as one sum, so two that are each free may not be free together. When ordering every one that adds nothing would raise the total, the section ends with that rise, surcharges included. This bill needs no such line, but another might say:
+Meals
+  120 booked
+  By 2027-04-12: 14 fewer in all, 14 released free (up to 18 allowed)
+  By 2027-06-05: 25 fewer in all, 5 released free (up to 5 allowed)
+  101 guaranteed, 92 used, 9 short
 
-      Together, those that add nothing would add 280.00
+Rooms on 2027-06-11
+  10 booked
+  By 2027-05-12: 0 fewer in all, 0 released free (up to 2 allowed)
+  10 guaranteed, 7 used, 1 resold, 2 short
 
-To price any other choice, order it and run the command again.
+Rooms on 2027-06-12
+  20 booked
+  By 2027-05-12: 6 fewer in all, 4 released free (up to 4 allowed)
+  16 guaranteed, 13 used, 3 resold, 0 short
 
-Here is the same party with surcharges and payments:
+Spending
+  Minimum                  13,000.00
+  Charges that count       11,725.40
+  Credit for resold rooms     576.00
+  Shortfall                   698.60
 
-    tmp/banquet examples/whole-cost/contract.json examples/whole-cost/event.json
+Upgrades, each by itself
+                      Price  Adds to the bill
+  champagne toast    757.50             58.90
+  prime rib        1,414.00            715.40
+  late coffee bar    280.00           nothing
+```
 
-Its contract also has:
+This family dropped 25 of its 120 guests, and the deadlines released 19. That left 101 meals guaranteed, and 92 people came, so it pays for 9 uneaten meals. It's still 698.60 under its minimum, so the coffee bar would add nothing to the total. To price any choice of upgrades, put them in the event and run the command again.
 
-    "surcharges": {
-      "hall": {"tax": 8.875},
-      "food": {"service": 22, "tax": 8.875},
-      "rooms": {"tax": 14.75},
-      "service_is_taxed": true,
-      "on_spending_shortfall": false
-    }
-
-Its event also has:
-
-    "payments": [
-      {"date": "2027-01-15", "amount": 2000},
-      {"date": "2027-05-20", "amount": 3000}
-    ]
-
-On [its bill](examples/whole-cost/bill.txt) the coffee bar adds 91.92, which is its service and tax, and the charges end:
-
-      Spending shortfall                                   698.60
-      Tax on hall                   8.875% of 1,500.00     133.13
-      Service on food                  22% of 7,127.40   1,568.03
-      Tax on food                   8.875% of 8,695.43     771.72
-      Tax on rooms                  14.75% of 3,098.00     456.96
-      Total                                             15,353.84
-
-    Payments
-      2027-01-15     2,000.00
-      2027-05-20     3,000.00
-      Paid           5,000.00
-      Still to pay  10,353.84
-
-A hotel may give one room in ten for nothing. Add `"complimentary_one_in": 10` to the first contract, and June 12 gets one more line:
-
-      Rooms on 2027-06-12                13 x 149.00   1,937.00
-      Complimentary rooms on 2027-06-12   1 x 149.00    -149.00
-
-A complimentary room fills its place in the guarantee, but it carries no service or tax and doesn't count toward the minimum. So this party, which is under its minimum, has a larger spending shortfall and the same total.
-
-Empty rooms that cost the family a shortfall earn as used ones do, since an empty room must never raise the total. But a hotel may count only the rooms that were slept in. So when a night has more complimentary rooms than its used rooms alone would earn, its own section ends with the difference and the night's price. If you see a line like this, check that the hotel agrees:
-
-      Complimentary only if the hotel counts the shortfall: 2 x 150.00
+[examples/whole-cost](examples/whole-cost) has the same party with service, tax and two deposits, and the bill for that.
 
 The command exits with 1 if it refuses a file's contents, 2 for a wrong argument or a file that it can't read, and 3 if it can't write the bill.
 
-| The [contract](examples/contract.json) | |
-|-|-|
-| `hall` | The hall's price |
-| `meals` | The number `booked`, the `price` of each, and the `deadlines` |
-| `nights` (optional) | For each date, the rooms `booked` and the `price` of each |
-| `room_deadlines` (optional) | The deadlines for the rooms. Every night gets each allowance in full |
-| `complimentary_one_in` (optional) | A whole number of 2 or more. With 10, every full ten rooms on a night earn one complimentary room, at that night's price. Rooms beyond the block count too, and what's left over doesn't carry to another night |
-| `minimum` (optional) | Its `amount`. Set `counts_hall` or `counts_rooms` to false to leave those out |
-| `upgrades` (optional) | For each name, a `per_meal` or a `flat` price |
-| `surcharges` (optional) | For any of `hall`, `food` and `rooms`, a `service` and a `tax` rate. Each is a percentage from 0 to 100 with up to three decimals, and defaults to 0. `service_is_taxed` defaults to true, and `on_spending_shortfall` to false |
-
-Deadlines go in date order. Each has a `date` and its own `free` allowance, which is a whole `percent` of the booking or a `count`, on top of what earlier deadlines released.
-
-For rooms, a `count`, like a `percent`, is for each night by itself. A count of 4 frees up to four rooms on every night, which is eight over two nights. An allowance that's shared between nights, such as four rooms in all, can't be entered.
-
-| The [event](examples/event.json) | |
-|-|-|
-| `attended` | The final attendance |
-| `guest_reductions` (optional) | In any order, each with a `date` and how many `fewer` than before |
-| `nights` | For each of the contract's nights, the rooms `used`, and any `reductions` and number `resold`. A reduction can't be dated after its night |
-| `upgrades` (optional) | The names of those that were ordered |
-| `extras` (optional) | What was spent on other food and drink |
-| `payments` (optional) | Those that you've already made, in any order, each with a `date` and an `amount` that isn't negative |
-
-A reduction that's dated after the last deadline is never free. The section for the meals or the night gives the sum of those, just above the number that's guaranteed, so if you don't expect such a line, check your dates:
-
-      After 2027-05-01: 10 fewer, 0 released free
-
-Where the meals or the rooms have no deadline, all of their reductions are late, and the line begins `No deadline:`. A reduction that was in time but over the allowance isn't late.
+## Cautions
 
 **Enter only the payments that you've made,** and not your payment schedule. The program doesn't know today's date, so every payment that's entered counts as made, even one that's dated in the future.
 
-The guest list has no dated increase. A family whose guests come back takes the reduction out of the event.
+**A room allowance is for each night by itself,** whether it's a `count` or a `percent`. A count of 4 frees up to four rooms on every night, which is eight over two nights. An allowance that's shared between nights, such as four rooms in all, can't be entered.
 
-The bill's [JSON](examples/bill.json) always has `subtotal` (after complimentary rooms, and before surcharges), `surcharges`, `total`, `payments`, `paid`, `due` and `refund`. Beside `offers` it has `free_offers_extra`, which is what those that add nothing would add together, or 0.00. In `surcharges`, each of `hall`, `food` and `rooms` has its `service` and `tax` amounts, its `rates`, the `sum` that the service is on, and the amount that's `taxed`. Each night's `rooms` has `complimentary`, the number, and `complimentary_credit`, their worth, which is never negative and isn't taken off `used_charge` or `shortfall_charge`. It also has `complimentary_from_shortfall`, the number in the night's warning, or 0 if there's none. In `meals` all three are always 0. Both `meals` and each night's `rooms` have `late`, the sum of their late reductions, or 0. The library's `Bill` has the same fields.
+**A hotel may give fewer complimentary rooms than this bill does.** Here, empty rooms that you pay for earn as used ones do, so that an empty room never raises the total. A hotel that counts only the rooms that were slept in may bill more, and may charge for an upgrade that's shown as free. When a night has more complimentary rooms than its used rooms alone would earn, its section ends with the difference and the night's price. If you see such a line, check that the hotel agrees:
+
+    Complimentary only if the hotel counts the shortfall: 2 x 150.00
+
+**A reduction that's dated after the last deadline is late, and is never free.** The section for the meals or the night gives the sum of those, so if you don't expect such a line, check your dates. Where there's no deadline, every reduction is late, and the line begins `No deadline:`.
+
+    After 2027-05-01: 10 fewer, 0 released free
+
+**Upgrades that are each free may not be free together,** since they share one spending shortfall, and their surcharges are rounded as one sum. When ordering all that add nothing would raise the total, the bill ends with that rise, surcharges included:
+
+    Together, those that add nothing would add 280.00
 
 ## The library
 
@@ -132,66 +156,79 @@ test "thirty guests drop out, and twenty go free" {
 
 ## What's proved
 
-These hold for every contract and event that the library prices. "The total" includes surcharges.
+These hold for every contract and event that the library prices, and "the total" includes surcharges. They're proved of this project's reading of a contract, which a venue may not share.
 
-Shortfalls:
+- **The bill adds up.** Every figure in the returned `Bill` is the one that the contract and the event call for, and its charges, less its complimentary rooms, add up to its total.
+- **No loss is charged twice.** Uneaten meals count toward the minimum, and an absent guest or an empty room never raises the total.
+- **A resold room is never a shortfall, and is never surcharged.** No shortfall is more than it would be if the family had slept in that room. This covers the rooms of the block that the family didn't use.
+- **The venue gets its guarantees and its minimum.** It's paid for every guaranteed meal, and every guaranteed room that isn't resold or complimentary. The subtotal and the credit for resold rooms together reach the minimum, so the total alone may be under it.
+- **The family gets every free reduction, and no more.** Splitting a reduction within a deadline's period gains nothing, and reporting earlier or reporting more never raises the total. Each reduction is counted once, as in time or as late, and no room is released after its night.
+- **An offer is kept.** Every upgrade is either billed or offered, once, under its own name and at its own price. Ordering one raises the total by just what was offered, and ordering all the free ones raises it by just `free_offers_extra`.
+- **The family gets every complimentary room that it has earned,** and those outside `complimentary_from_shortfall` are just what its used rooms earn. They change no release, room shortfall or resale credit. They carry no service or tax, don't count toward the minimum, and never raise the total.
+- **Each surcharge is paid once, on its own group,** which is the hall, the food or the rooms. It's rounded to the nearest cent, with a half going up. Nothing that happens to the rooms changes the other groups' surcharges.
+- **Payments settle the total.** Each is listed once, in date order. What's paid, plus what's due, less the refund, is the total, and there's never both something due and a refund. Payments change no shortfall, surcharge, total or offer.
+- **`price` never panics, and refuses only for a true reason.** Either the event doesn't fit the contract, or the contract surcharges the spending shortfall while rooms count toward its minimum, or an amount is over about 92 quadrillion.
+- **The lines to be printed add up to the total,** and each ordered upgrade has one. An offer says "nothing" just when it adds not a cent. The payments' closing line gives the difference from the total, and says "Refund due" just when the family overpaid.
+- **The command prints the whole bill.** A run without `--json` that succeeds has printed the text that `statement.render` made, and nothing else.
 
-- **No loss is charged twice.** Uneaten meals count toward the minimum, and a guest who doesn't come or a room that's left empty never raises the total.
-- **A room that the family didn't use and the hotel resold is never a shortfall.** The room shortfall is what it would be if the family had slept in that room. So is the spending shortfall, except that it may be lower, by at most the price of any complimentary rooms that sleeping there would have earned.
-- **The venue gets its guarantees.** It's paid for every guaranteed meal, and for every guaranteed room that isn't resold or complimentary. Resold rooms are taken to be guaranteed ones before released ones.
-- **The venue gets its minimum.** The subtotal, which is before surcharges, and the credit for resold rooms together reach it, so the total alone may be under it. That credit is only for rooms of the block that the family didn't use and the hotel resold, including released ones.
+## What's only tested
 
-Reductions:
+The proofs begin with a contract and an event that have already been read, and end before the lines are laid out as text.
 
-- **Splitting a reduction gains nothing.** Several in one deadline period release exactly as much as one combined reduction.
-- **The family gets every free reduction, and no more.** No deadline releases more than its allowance, or any that weren't reported by then, and no other use of the allowances would release more.
-- **No reduction vanishes.** For the meals and for each night, `late` is the sum of those that missed every deadline. With the last deadline's count of the others, it makes up just what was entered.
-- **No room is released after its night.** A night never releases more rooms than the family had given up by then, and an event with a reduction that's dated after its night is refused.
-- **Telling the venue never costs more.** Reporting a reduction earlier never releases less. Reporting earlier, or reporting more, never raises the total.
+- **The rest of the printed bill is only tested.** That includes its wording, its tables, its Total row, its warnings and how amounts are written. On generated parties, every line is compared with a slow model's, and the printed amounts are added up. A script does that sum on a bill of over 50,000 lines.
+- **Reading the files is tested by examples,** with their defaults, what's refused in them, and that they reach `price` unchanged. The limits on counts, amounts, rates and the order of deadlines are checked at run time, whenever those are read or built.
+- **So are the JSON bill, the exit codes, and the wording and order of the refusals,** and that payments on one date keep the event's order.
 
-Upgrades:
+## Reference: the two files
 
-- **Upgrades keep their names.** Each that was ordered is billed once, under its own name and at its own cost.
-- **An offer is kept.** Every upgrade that wasn't ordered is offered once, at its own cost, and ordering one raises the total by just the amount offered.
-- **Free upgrades hide no cost together.** Ordering every one that adds nothing raises the total by just the bill's `free_offers_extra`.
+Amounts are in one currency, with up to two decimals, and can't be negative. [NOTES.md](NOTES.md) has the finer rules.
 
-Complimentary rooms:
-
-- **The family gets every one that it has earned.** With one in ten, every full ten rooms that it uses on a night earn one, at that night's price. An empty room counts toward the ten just when it costs the family a shortfall.
-- **Those that the hotel may not give are counted apart.** A night's `complimentary`, less its `complimentary_from_shortfall`, is just what the rooms that the family used would earn by themselves.
-- **They fill their place in the guarantee.** They change no release, room shortfall or credit for resold rooms.
-- **They aren't money spent.** They carry no service or tax, and don't count toward the minimum. They change no surcharge on the hall or the food, and never raise the total.
-
-Surcharges and payments:
-
-- **Each surcharge is paid once, on its own group:** the hall, the food or the rooms. It's rounded to the nearest cent, with a half going up. Service is taxed unless the contract says not, and the spending shortfall is surcharged, as food, only if the contract says so.
-- **A room that the family didn't use and the hotel resold is never surcharged.** Nothing that happens to the rooms changes the surcharges on the hall or the food, either.
-- **Payments settle the total.** Each is listed once, in date order, and counted. What's paid, plus what's due, less the refund, is the total, and there's never both something due and a refund. Payments change no shortfall, surcharge, total or offer.
-
-The whole bill:
-
-- **The bill adds up.** The total is the sum of its charges, less its complimentary rooms. Every figure in the returned `Bill`, including its account of each deadline, is the one that the contract and the event call for.
-- **`price` never panics, and refuses only for a true reason.** Either the event doesn't fit the contract, as when it drops more guests than were booked, or the contract surcharges the spending shortfall while rooms count toward its minimum, or an amount is over about 92 quadrillion.
-
-The printed bill, whose layout is only tested:
-
-- **Its lines add up to the total,** with complimentary rooms taken off, and each ordered upgrade has a line with its name and its cost.
-- **An offer is worded "nothing" just when it adds not a cent.**
-- **The closing line of the payments is "Refund due" just when the family overpaid.** Otherwise it's "Still to pay". Either way, its amount is the difference between the total and what was paid.
-- **The command prints all of it.** A run without `--json` that succeeds has printed the text that `statement.render` made for the bill, and nothing else.
-
-## Where the proofs stop
-
-The proofs begin with a contract and an event that have already been read, and end before the lines are laid out as text. So these are only tested:
-
-| What | How |
+| In the contract | What to enter |
 |-|-|
-| The rest of the printed bill: writing amounts and their signs as text, the labels, the counts and prices beside them, the tables and their Total row, that each amount or "nothing" stands beside the right name, the rates in the surcharges' lines, and the sections on payments, deadlines, resold rooms, spending and offers, with the warnings in them | On generated parties, every line is compared with a slow model's, and the printed amounts are added up. Examples fix the spacing, single cents and long names. A script adds up a bill of over 50,000 lines |
-| That payments on one date keep the event's order | An example, the slow model, and a script with 200,000 payments |
-| Reading the files, with their defaults and what's refused in them, and passing them to `price` unchanged | Examples |
-| The bill as JSON | Compared with [examples/bill.json](examples/bill.json) |
-| The wording of a refusal, and the exit codes | Examples, and a script for exit code 3 |
+| `hall` | The hall's price. |
+| `meals` | The number `booked`, the `price` of each, and the `deadlines`. |
+| `nights` (optional) | For each date, the rooms `booked` and the `price` of each. |
+| `room_deadlines` (optional) | The deadlines for the rooms. |
+| `complimentary_one_in` (optional) | A whole number of 2 or more. With 10, every full ten rooms that you use or pay for on a night earn one complimentary room, and its price comes off the bill. |
+| `minimum` (optional) | Its `amount`. The hall and the rooms count toward it as well as the food, unless `counts_hall` or `counts_rooms` is false. |
+| `upgrades` (optional) | For each name, a `flat` price, or a `per_meal` price that's charged for every billed meal, eaten or not. |
+| `surcharges` (optional) | For any of `hall`, `food` and `rooms`, a `service` and a `tax` rate. Each is a percentage from 0 to 100 with up to three decimals, and defaults to 0. Service is taxed unless `service_is_taxed` is false. The spending shortfall is surcharged, as food, only if `on_spending_shortfall` is true. |
 
-What's proved is this project's reading of the contract, which [NOTES.md](NOTES.md) gives in words and owed.stet as formulas. The slow model works out totals and offers in another way, but from the same reading. A venue may read it differently. Above all, where a night has the warning about complimentary rooms, a hotel that counts only rooms slept in may bill more than the total here, and may charge for an upgrade that's shown as free.
+Deadlines go in date order. Each has a `date` and its own `free` allowance, on top of what earlier deadlines released. The allowance is a `count`, or a whole `percent` of the number first booked, rounded down.
 
-That counts and amounts aren't negative, that a percentage or a rate is from 0 to 100, that `complimentary_one_in` is 2 or more and that deadlines are in order is checked at run time, when the values are read or built.
+| In the event | What to enter |
+|-|-|
+| `attended` | The number of guests who came. |
+| `guest_reductions` (optional) | For each, a `date` and how many `fewer` than before. There's no dated increase, so if guests come back, take their reduction out. |
+| `nights` | For each of the contract's nights, the rooms `used`, and any `reductions` and number `resold`. A reduction can't be dated after its night. |
+| `upgrades` (optional) | The names of those that were ordered. |
+| `extras` (optional) | What was spent on other food and drink. |
+| `payments` (optional) | For each that you've already made, a `date` and an `amount`. |
+
+Reductions and payments may be in any order, and identical ones both count.
+
+## Reference: the bill as JSON
+
+    tmp/banquet --json examples/contract.json examples/event.json
+
+That prints [examples/bill.json](examples/bill.json). Every field is always there, and the library's `Bill` has the same ones.
+
+| Field | What it holds |
+|-|-|
+| `hall`, `upgrades`, `extras` | The charges for the hall, each ordered upgrade, and other food and drink. |
+| `meals`, `nights` | How the meals, and each night's `rooms`, were settled. |
+| `spending` | The `minimum`, what `counted` toward it, the `resale_credit` within that, and the `shortfall`. |
+| `subtotal`, `total` | The bill before and after surcharges, with complimentary rooms off both. |
+| `surcharges` | For each of `hall`, `food` and `rooms`, its `rates`, the `service` on its `sum`, and the `tax` on what's `taxed`. |
+| `payments`, `paid`, `due`, `refund` | The payments, their sum, and what's left to pay or to get back. |
+| `offers` | For each upgrade that wasn't ordered, the menu's price (`cost`) and what it would add to the total (`extra`), surcharges included. |
+| `free_offers_extra` | What the offers that add nothing would add together. |
+
+The meals and each night's rooms have the same fields, but only a room is ever resold or complimentary, so those fields are 0 for the meals. These four need explaining:
+
+| Field | What it holds |
+|-|-|
+| `late` | The sum of the late reductions. |
+| `complimentary` | The number of complimentary rooms. |
+| `complimentary_credit` | Their worth, which is never negative, and hasn't been taken off `used_charge` or `shortfall_charge`. |
+| `complimentary_from_shortfall` | The number in the night's warning, or 0 if it has none. |

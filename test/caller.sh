@@ -11,9 +11,11 @@ cd "$scratch/planner"
 stet add "$library" family/banquet
 
 cat > src/caller.stet <<'END'
+import json
 import time { Date }
 import family/banquet {
-  Block, Contract, Event, Guarantee, Minimum, Payment, Rates, Surcharges, Upgrade, Usage,
+  Bill, Block, Contract, Event, Guarantee, Minimum, Night, Offer, OneIn, Payment, Rates, Refusal,
+  Spending, Surcharges, Upgrade, Usage,
 }
 import family/banquet/statement
 
@@ -33,6 +35,13 @@ test "another project can price a banquet, print its bill and tell why it was re
   expect bill.offers[0].is_free()
   expect statement.render(bill).contains("450.00")
   expect banquet.price(contract, Event { attended: 7 }) fails :night_not_reported(_)
+
+  // Callers reach these through banquet.stet, whichever file declares them.
+  expect json.decode_strict<Bill>(json.encode(bill)) == bill
+  expect bill.nights == [Night { date: night, rooms: bill.nights[0].rooms }]
+  expect bill.spending == Spending { minimum: 500, counted: 450, resale_credit: 50, shortfall: 50 }
+  expect bill.offers == [Offer { name: "cake", cost: 50, extra: 0 }] and OneIn.of(1) is none
+  expect "{Refusal.too_large}" == "an amount is too large to work out exactly"
 
   taxed = Contract { ..contract, surcharges: Surcharges { hall: Rates { tax: 8.875 } } }
   paid = banquet.price(taxed, Event { ..event, payments: [Payment { date: night, amount: 400 }] })

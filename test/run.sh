@@ -2,6 +2,7 @@
 # Tests the output and exit codes of the built program, $PROGRAM.
 set -eu
 
+readme=$(cd "$(dirname "$0")/.." && pwd)/README.md
 scratch=$(mktemp -d)
 trap 'rm -rf "$scratch"' EXIT
 cd "$scratch"
@@ -42,3 +43,10 @@ expect_text err 'the output is incomplete'
 
 expect_exit 0 "$PROGRAM" --help
 expect_text out usage
+
+# The README's first three fenced blocks are a contract, an event and the bill that they give.
+readme_block() { awk -v n="$1" '/^```/ { fences++; next } fences == 2 * n - 1' "$readme"; }
+readme_block 1 > contract
+readme_block 2 > event
+expect_exit 0 "$PROGRAM" contract event
+readme_block 3 | diff - out
