@@ -1,4 +1,4 @@
-// How a night's resold rooms and dated reductions reach the bill.
+// How the nights are settled: resold rooms, reductions around a night's date, and their order.
 import ./banquet { price }
 import ./bills { Bill }
 import ./booking { Minimum }
@@ -35,6 +35,18 @@ fn stay(nights: [Usage]) -> Event {
 }
 
 fn prints(bill: Bill, line: Str) -> Bool { statement.render(bill).contains("\n  {line}\n") }
+
+test "a resold room doesn't come back as a spending shortfall" {
+  bill = price(minimum_contract(), minimum_event(100, Usage { used: 6, resold: 4 }))
+  expect bill.nights[0].rooms.short == 0
+  expect bill.spending.resale_credit == 400 and bill.spending.shortfall == 0
+  expect bill.total == 7600
+}
+
+test "nor does a room that was released for free and then resold" {
+  usage = Usage { reductions: [fewer_on(march(1), 2)], used: 8, resold: 2 }
+  expect price(minimum_contract(), minimum_event(100, usage)).total == 7800
+}
 
 test "a room that the family slept in isn't credited as resold" {
   bill = price(one_night(), stay([Usage { used: 10, resold: 10 }]))

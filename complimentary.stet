@@ -1,4 +1,4 @@
-// Works out how many of a night's rooms are complimentary. A hotel gives no meals for nothing.
+// Works out how many of a night's rooms are complimentary. Meals never are.
 import ./guarantees { Guarantee, Settlement, Usage, billed_count }
 import ./money
 import ./reductions { Count }

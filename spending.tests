@@ -26,18 +26,6 @@ test "a free reduction lowers the guarantee but not the minimum" {
   expect price(minimum_contract(), Event { ..smaller, extras: 300 }).spending.shortfall == 700
 }
 
-test "a resold room doesn't come back as a spending shortfall" {
-  bill = price(minimum_contract(), minimum_event(100, Usage { used: 6, resold: 4 }))
-  expect bill.nights[0].rooms.short == 0
-  expect bill.spending.resale_credit == 400 and bill.spending.shortfall == 0
-  expect bill.total == 7600
-}
-
-test "nor does a room that was released for free and then resold" {
-  usage = Usage { reductions: [fewer_on(march(1), 2)], used: 8, resold: 2 }
-  expect price(minimum_contract(), minimum_event(100, usage)).total == 7800
-}
-
 test "a minimum may leave out the hall or the rooms" {
   resold = minimum_event(100, Usage { used: 6, resold: 4 })
   no_hall = with_minimum(Minimum { amount: 8000, counts_hall: false })
